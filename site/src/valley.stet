@@ -8,7 +8,7 @@ data Plot { height: u8, cover: Cover }
 // Each tile is written as its height in terraces, and then a mark for what covers it.
 const survey = """
   5T  6.  6.  5.  4T  3T  2T  0~  2.  5T  7.  8.  7T
-    4T  5.  5.  4.  3.  2.  0~  1.  3.  5.  8.  7.  6T
+    4T  5.  5.  4.  3.  2.  0~  1.  3.  4.  8.  7.  6T
   3.  3.  2T  2.  1.  1.  1.  0~  1.  3.  4T  5.  5.
     2w  1.  1.  1T  1.  1.  0.  0~  1.  1.  3.  4.  4T
   1w  1w  1.  0.  0.  2.  0T  0.  0~  0.  1T  2.  2.

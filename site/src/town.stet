@@ -1,0 +1,103 @@
+// What the player has built, and the rules for building it.
+import json { Json }
+import ./family { Year, last_year }
+import ./hex { Tile }
+import ./places { Place }
+import ./roads { Link, Misfit, Road }
+import ./valley
+
+pub type Refusal = misfit(Misfit) | too_dear | unsuitable(Place) | crowded
+
+// All the coins that the town has been given by this year.
+pub table budget(year: Year) -> Int {
+  1 => 14
+  2 => 26
+  3 => 30
+  4 => 34
+  5 => 38
+  6 => 48
+  7 => 56
+  8 => 64
+}
+
+pub type Town {
+  pub readonly year: Year = 1,
+  pub readonly roads: Map<Link, Road> = Map(),
+  pub readonly sites: Map<Place, Tile> = Map(),
+}
+  claim @roads.values().sum(price) <= budget(@year)
+  claim every link, road in @roads { road.misfit(link) is none }
+  claim every place, tile in @sites { place.suits(tile) and are_apart(tile, valley.home) }
+  // allow(slow-guard): There are only eleven places.
+  claim every place, tile in @sites {
+    every other, other_tile in @sites { place == other or are_apart(tile, other_tile) }
+  }
+
+pub Town is Json
+
+fn price(road: Road) -> Int { road.price }
+
+// Every building has a garden, so no two stand side by side.
+fn are_apart(one: Tile, other: Tile) -> Bool { hex.distance(one, other) >= 2 }
+
+pub fn Town.new(year: Year = 1) -> Town { Town { year } }
+
+pub fn Town.coins(self) -> Int {
+  claim result >= 0
+
+  budget(@year) - @roads.values().sum(price)
+}
+
+pub fn Town.place_at(self, tile: Tile) -> Place? {
+  claim every place: Place { (result == place) == (@sites.get(place) == tile) }
+
+  for place, site in @sites {
+    if site == tile { return place }
+  }
+
+  none
+}
+
+// This year's stops that have yet to be built.
+pub fn Town.unbuilt(self) -> List<Place> {
+  family.stops(@year).filter(place => not @sites.has(place))
+}
+
+// Builds a piece of road. One that's already there is replaced, and its price is refunded.
+pub fn Town.lay(edit self, link: Link, road: Road) fails Refusal {
+  claim if fails { identical(self, old self) } else { @roads.get(link) == road }
+
+  if road.misfit(link) is some(misfit) { fail Refusal.misfit(misfit) }
+  refund = @roads.get(link).map(price) else 0
+  if price(road) > @coins() + refund { fail Refusal.too_dear }
+  @roads[link] = road
+}
+
+pub fn Town.dig_up(edit self, link: Link) {
+  claim not @roads.has(link)
+  claim @coins() == old @coins() + (old @roads.get(link).map(price) else 0)
+
+  @roads.swap_remove(link)
+}
+
+pub fn Town.has_room(self, place: Place, tile: Tile) -> Bool {
+  are_apart(tile, valley.home)
+    and @sites.all((other, site) => other == place or are_apart(tile, site))
+}
+
+// Puts up a building, or moves it if it's already standing.
+pub fn Town.build(edit self, place: Place, tile: Tile) fails Refusal {
+  claim if fails { identical(self, old self) } else { @sites.get(place) == tile }
+
+  if not place.suits(tile) { fail Refusal.unsuitable(place) }
+  if not @has_room(place, tile) { fail Refusal.crowded }
+  @sites[place] = tile
+}
+
+pub fn Town.demolish(edit self, place: Place) { @sites.swap_remove(place) }
+
+pub fn Town.grow_older(edit self) {
+  claim identical(@roads, old @roads) and identical(@sites, old @sites)
+
+  if @year < last_year { @year += 1 }
+}
