@@ -1,5 +1,6 @@
 // What the player has built, and the rules for building it.
 import json { Json }
+import ./bicycle { Grade }
 import ./family { Year, last_year }
 import ./hex { Tile }
 import ./places { Place }
@@ -46,6 +47,12 @@ pub fn Town.coins(self) -> Int {
   claim result >= 0
 
   budget(@year) - @roads.values().sum(price)
+}
+
+// The slope of the road from one tile to the next, or none if no road joins them.
+pub fn Town.grade(self, from: Tile, to: Tile) -> Grade? {
+  road = try @roads.get(Link(from, to))
+  road.grade(from, to)
 }
 
 pub fn Town.place_at(self, tile: Tile) -> Place? {

@@ -1,0 +1,84 @@
+// The rules of a morning's ride. The search is proved against these.
+import ./bicycle { Grade }
+import ./crew { Crew, everyone }
+import ./family { Rider, destination }
+import ./hex { Corner, Heading, Tile }
+import ./roads { Link }
+import ./town { Town }
+import ./valley
+
+// Where the bicycle is, which way it last rode, and who is on it.
+pub data State { tile: Tile, heading: Heading?, crew: Crew }
+
+// They can set off from home in any direction.
+pub const start = State { tile: valley.home, heading: none, crew: everyone }
+
+pub type Move = pedal(Heading) | hop_off
+
+pub const moves: List<Move> = [
+  :hop_off, :pedal(:east), :pedal(:south_east), :pedal(:south_west), :pedal(:west),
+  :pedal(:north_west), :pedal(:north_east),
+]
+
+// Where one move leads, and how long it takes.
+pub data Leg { to: State, seconds: Int } where 0 < seconds < 1000
+
+// A ride is a list of these. The clock counts seconds since they left home.
+pub data Waypoint { state: State, clock: Int }
+
+pub fn State.corner_toward(self, heading: Heading) -> Corner {
+  hex.corner(@heading else heading, heading)
+}
+
+// Returns none if the rules don't allow this move.
+pub fn try_move(town: Town, state: State, move: Move) -> Leg? {
+  match move {
+    :pedal(heading) => pedal(town, state, heading)
+    :hop_off => hop_off(town, state)
+  }
+}
+
+fn pedal(town: Town, state: State, heading: Heading) -> Leg? {
+  next = try hex.neighbor(state.tile, heading)
+  grade = try town.grade(state.tile, next)
+  corner = state.corner_toward(heading)
+  if state.crew.pedalers(town.year) == 0 { return none }
+  if not bicycle.can_climb(state.crew, town.year, grade) { return none }
+  if not bicycle.can_turn(state.crew, town.year, corner) { return none }
+
+  Leg {
+    to: State { tile: next, heading, crew: state.crew },
+    seconds: bicycle.turning_seconds(corner) + bicycle.riding_seconds(state.crew, town.year, grade),
+  }
+}
+
+fn hop_off(town: Town, state: State) -> Leg? {
+  place = try town.place_at(state.tile)
+  left = state.crew.after_stop(place, town.year)
+  if left == state.crew { return none }
+  if not left.is_empty() and left.pedalers(town.year) == 0 { return none }
+
+  Leg { to: State { ..state, crew: left }, seconds: bicycle.seconds_to_hop_off }
+}
+
+pub spec fn is_leg(town: Town, from: State, to: State, seconds: Int) -> Bool {
+  opaque
+
+  claim if result { seconds > 0 }
+
+  any move: Move {
+    try_move(town, from, move) is some(leg) and leg.to == to and leg.seconds == seconds
+  }
+}
+
+// A ride leaves home with everyone aboard, and makes only moves that the rules allow.
+pub spec fn is_ride(town: Town, ride: [Waypoint]) -> Bool {
+  ride.size > 0 and ride[0].state == start and ride[0].clock == 0 and every i in 1..ride.size {
+    is_leg(town, ride[i - 1].state, ride[i].state, ride[i].clock - ride[i - 1].clock)
+  }
+}
+
+// A trip is a ride that drops everyone off.
+pub spec fn is_trip(town: Town, ride: [Waypoint]) -> Bool {
+  is_ride(town, ride) and ride[ride.size - 1].state.crew.is_empty()
+}
