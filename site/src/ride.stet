@@ -13,9 +13,9 @@ pub data State { tile: Tile, heading: Heading?, crew: Crew }
 // They can set off from home in any direction.
 pub const start = State { tile: valley.home, heading: none, crew: everyone }
 
-pub type Move = pedal(Heading) | hop_off
+type Move = pedal(Heading) | hop_off
 
-pub const moves: List<Move> = [
+const moves: List<Move> = [
   :hop_off, :pedal(:east), :pedal(:south_east), :pedal(:south_west), :pedal(:west),
   :pedal(:north_west), :pedal(:north_east),
 ]
@@ -30,8 +30,22 @@ pub fn State.corner_toward(self, heading: Heading) -> Corner {
   hex.corner(@heading else heading, heading)
 }
 
+// All that the family can do next.
+pub fn legs_from(town: Town, from: State) -> List<Leg> {
+  claim every leg in result { is_leg(town, from, leg.to, leg.seconds) }
+  claim every to: State {
+    every seconds: Int {
+      if is_leg(town, from, to, seconds) {
+        any leg in result { leg.to == to and leg.seconds == seconds }
+      }
+    }
+  }
+
+  moves.filter_map(move => try_move(town, from, move))
+}
+
 // Returns none if the rules don't allow this move.
-pub fn try_move(town: Town, state: State, move: Move) -> Leg? {
+fn try_move(town: Town, state: State, move: Move) -> Leg? {
   match move {
     :pedal(heading) => pedal(town, state, heading)
     :hop_off => hop_off(town, state)
@@ -64,7 +78,7 @@ fn hop_off(town: Town, state: State) -> Leg? {
 pub spec fn is_leg(town: Town, from: State, to: State, seconds: Int) -> Bool {
   opaque
 
-  claim if result { seconds > 0 }
+  claim if result { 0 < seconds < 1000 }
 
   any move: Move {
     try_move(town, from, move) is some(leg) and leg.to == to and leg.seconds == seconds
