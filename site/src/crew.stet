@@ -21,6 +21,12 @@ pub fn Crew.has(self, rider: Rider) -> Bool { @seats & seat(rider) != 0 }
 
 pub fn Crew.riders(self) -> List<Rider> { Rider.all.filter(rider => @has(rider)) }
 
+pub fn Crew.count(self) -> Int {
+  claim result >= 0 and (result == 0) == @is_empty()
+
+  Rider.all.count(rider => @has(rider))
+}
+
 pub fn Crew.is_empty(self) -> Bool {
   claim result == every rider: Rider { not @has(rider) }
 

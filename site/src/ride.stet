@@ -1,8 +1,8 @@
 // The rules of a morning's ride. The search is proved against these.
 import ./bicycle { Grade }
 import ./crew { Crew, everyone }
-import ./family { Rider, destination }
 import ./hex { Corner, Heading, Tile }
+import ./places { Place }
 import ./roads { Link }
 import ./town { Town }
 import ./valley
@@ -95,4 +95,16 @@ pub spec fn is_ride(town: Town, ride: [Waypoint]) -> Bool {
 // A trip is a ride that drops everyone off.
 pub spec fn is_trip(town: Town, ride: [Waypoint]) -> Bool {
   is_ride(town, ride) and ride[ride.size - 1].state.crew.is_empty()
+}
+
+pub proof fn riders_may_hop_off_at_their_stop(town: Town, state: State, stop: Place) {
+  spec left = state.crew.after_stop(stop, town.year)
+
+  require town.sites.get(stop) == state.tile and left != state.crew
+  require left.is_empty() or left.pedalers(town.year) > 0
+
+  claim is_leg(town, state, State { ..state, crew: left }, 20)
+
+  prove town.place_at(state.tile) == stop
+  prove try_move(town, state, :hop_off) is some(leg) and leg.to.crew == left
 }

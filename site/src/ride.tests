@@ -1,4 +1,4 @@
-import ./places { Place }
+import ./family
 import ./sketch { at, lay }
 
 fn without(stops: [Place], year: family.Year = 1) -> Crew {

@@ -1,0 +1,144 @@
+// The family's decision: the quickest trip, or else the stop that they can't get to.
+import ./crew { Crew }
+import ./family { Rider, destination }
+import ./places { Place }
+import ./promises
+import ./ride { State, Waypoint, is_ride, is_trip }
+import ./search { Arrivals, is_explored }
+import ./town { Town }
+
+part proofs/plan
+
+pub type Plan =
+  | trip(List<Waypoint>)
+  // No ride gets to this stop at all.
+  | unreachable(Place)
+  // Each stop can be reached, but not all in one trip. These are the fewest riders that can be left
+  // aboard, and they can't get to this stop.
+  | stranded(Place, Crew)
+
+spec fn end_of(points: [Waypoint]) -> Waypoint { points[points.size - 1] }
+
+spec fn is_quickest_trip(town: Town, points: [Waypoint]) -> Bool {
+  is_trip(town, points) and every other: List<Waypoint> {
+    if is_trip(town, other) { end_of(points).clock <= end_of(other).clock }
+  }
+}
+
+spec fn is_needed(town: Town, stop: Place, aboard: Crew) -> Bool {
+  any rider: Rider { aboard.has(rider) and destination(rider, town.year) == stop }
+}
+
+spec fn gets_to(town: Town, points: [Waypoint], stop: Place) -> Bool {
+  is_ride(town, points) and town.sites.get(stop) == end_of(points).state.tile
+}
+
+pub fn choose(town: Town, arrivals: Arrivals) -> Plan {
+  proved require is_explored(town, arrivals)
+  claim if result is :trip(points) { is_quickest_trip(town, points) }
+  claim if result is not :trip(_) {
+    every points: List<Waypoint> { not is_trip(town, points) }
+  }
+
+  claim if result is :unreachable(stop) {
+    is_needed(town, stop, crew.everyone)
+      and every points: List<Waypoint> { not gets_to(town, points, stop) }
+  }
+
+  claim if result is :stranded(stop, left) {
+    is_needed(town, stop, left)
+      and (any points: List<Waypoint> {
+        is_ride(town, points) and end_of(points).state.crew == left
+      })
+      and every points: List<Waypoint> {
+        if gets_to(town, points, stop) { end_of(points).state.crew != left }
+      }
+  }
+
+  claim if result is :stranded(_, left) {
+    every points: List<Waypoint> {
+      if is_ride(town, points) { end_of(points).state.crew.count() >= left.count() }
+    }
+  }
+
+  prove every points: List<Waypoint> {
+    if is_ride(town, points) {
+      search.arrives_by(arrivals, end_of(points).state, end_of(points).clock)
+    }
+  } by {
+    search.no_ride_is_quicker(town, arrivals, points, points.size - 1)
+  }
+
+  best = furthest(arrivals)
+  best_ride = search.ride_to(town, arrivals, best)
+  if best.crew.is_empty() { return :trip(best_ride) }
+
+  if missed_stop(town, arrivals, none) is some(stop) { return :unreachable(stop) }
+
+  // If these riders could get to all of their stops, one of them could hop off and leave fewer.
+  missed = missed_stop(town, arrivals, best.crew)
+  prove missed is not none by {
+    promises.nobody_is_left_without_a_pedaler(town, best_ride)
+    someone_may_hop_off(best.crew, town.year)
+    prove every rider: Rider {
+      if may_hop_off(rider, best.crew, town.year) {
+        not is_reached(town, arrivals, destination(rider, town.year), best.crew)
+      }
+    } by {
+      the_fewest_never_get_there(town, arrivals, best.crew, rider)
+    }
+  }
+
+  :stranded(missed else never, best.crew)
+}
+
+// The state with the fewest riders left aboard, and the earliest of those.
+fn furthest(arrivals: Arrivals) -> State {
+  proved require arrivals.has(ride.start)
+  claim arrivals.has(result)
+  claim every state, arrival in arrivals {
+    (result.crew.count(), arrivals[result].clock) <= (state.crew.count(), arrival.clock)
+  }
+
+  var best = ride.start, best_score = (ride.start.crew.count(), arrivals[ride.start].clock)
+  for state, arrival in arrivals {
+    invariant arrivals.has(best) and best_score == (best.crew.count(), arrivals[best].clock)
+    invariant every seen, its in arrivals {
+      _rest.has(seen) or best_score <= (seen.crew.count(), its.clock)
+    }
+
+    score = (state.crew.count(), arrival.clock)
+    if score < best_score { (best, best_score) = (state, score) }
+  }
+
+  best
+}
+
+// A stop that these riders need and never get to. With none, it's one that no crew gets to.
+fn missed_stop(town: Town, arrivals: Arrivals, aboard: Crew?) -> Place? {
+  claim if result is some(stop) {
+    is_needed(town, stop, aboard else crew.everyone)
+      and not is_reached(town, arrivals, stop, aboard)
+  }
+
+  claim if result is none {
+    every rider: Rider {
+      if (aboard else crew.everyone).has(rider) {
+        is_reached(town, arrivals, destination(rider, town.year), aboard)
+      }
+    }
+  }
+
+  for rider in Rider.all {
+    stop = destination(rider, town.year)
+    is_aboard = (aboard else crew.everyone).has(rider)
+    if is_aboard and not is_reached(town, arrivals, stop, aboard) { return stop }
+  }
+
+  none
+}
+
+fn is_reached(town: Town, arrivals: Arrivals, stop: Place, aboard: Crew?) -> Bool {
+  site = town.sites.get(stop) else return false
+  arrivals.any((state, _) => state.tile == site and (aboard is none or aboard == state.crew))
+}

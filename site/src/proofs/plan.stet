@@ -1,0 +1,31 @@
+// Lemmas to show that a family with no trip always has a stop to name.
+part of plan
+
+spec fn may_hop_off(rider: Rider, aboard: Crew, year: family.Year) -> Bool {
+  left = aboard.after_stop(destination(rider, year), year)
+  aboard.has(rider) and (left.is_empty() or left.pedalers(year) > 0)
+}
+
+// Anyone may go who isn't bound for a pedaler's stop, and if there's nobody like that, they all
+// may.
+proof fn someone_may_hop_off(aboard: Crew, year: family.Year) {
+  require aboard.pedalers(year) > 0
+  claim any rider: Rider { may_hop_off(rider, aboard, year) }
+}
+
+proof fn the_fewest_never_get_there(town: Town, arrivals: Arrivals, fewest: Crew, rider: Rider) {
+  require is_explored(town, arrivals) and may_hop_off(rider, fewest, town.year)
+  require every state, _ in arrivals { state.crew.count() >= fewest.count() }
+  claim not is_reached(town, arrivals, destination(rider, town.year), fewest)
+
+  stop = destination(rider, town.year)
+  left = fewest.after_stop(stop, town.year)
+  prove left.count() < fewest.count()
+  prove every state, _ in arrivals {
+    if state.crew == fewest and town.sites.get(stop) == state.tile {
+      ride.is_leg(town, state, State { ..state, crew: left }, 20)
+    }
+  } by {
+    ride.riders_may_hop_off_at_their_stop(town, state, stop)
+  }
+}
