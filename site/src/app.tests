@@ -7,3 +7,9 @@ test "the valley is drawn" {
   expect tab.count(css("#map .top")) == 130
   expect (tab.count(css("#map .wheat")), tab.count(css("#map .sand"))) == (4, 3)
 }
+
+test "the game opens with a lane from home to the nursery and the village school" {
+  tab = open_tab("/")
+  expect tab.count(css(".surface.street")) == 4 and tab.count(css("#map [data-place]")) == 2
+  expect tab.attribute(css("#map [data-place=nursery]"), "transform") == "translate(286.0 357.0)"
+}

@@ -10,6 +10,8 @@ pub const half_width = 39.0
 pub const half_height = 38.0
 pub const terrace_height = 9.0
 
+pub const full_turn = 6.283185307179586
+
 const origin = Point { x: 52.0, y: 136.0 }
 
 pub data Point { x: F64, y: F64 }

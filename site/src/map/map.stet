@@ -1,17 +1,16 @@
 // The picture of the valley, in layers from back to front.
-import ../rules/hex
-import ../rules/valley
+import ../game
 import ./layout
+import ./scenery { Scenery }
+import ./streets
 import ./terrain
 
 pub view ValleyMap() {
   <svg id="map" viewBox="0 0 {layout.width} {layout.height}" role="img" aria-label="The valley">
     <terrain.Sky/>
     <terrain.Land/>
-    for tile in 0..hex.tile_count {
-      if valley.cover(tile) == :woods {
-        <g transform={layout.center(tile).translation()}><terrain.Woods tile={tile}/></g>
-      }
-    }
+    <streets.Roads town={game.town}/>
+    <Scenery town={game.town}/>
+    <streets.Signs town={game.town}/>
   </svg>
 }

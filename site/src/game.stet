@@ -1,0 +1,4 @@
+// The state of the game.
+import ./rules/story
+
+pub var town = story.first_town()

@@ -1,0 +1,89 @@
+// The roads, and the signs that give their weight limits.
+import ../rules/bicycle
+import ../rules/hex { Heading, Tile }
+import ../rules/roads { Link, Road }
+import ../rules/town { Town }
+import ./layout { Point }
+
+const ramp_swing = 9.0
+
+// A point on the road, `share` of the way along. A ramp winds from side to side.
+pub fn point_along(road: Road, from: Tile, to: Tile, share: F64) -> Point {
+  (start, end) = (layout.center(from), layout.center(to))
+  point = start.toward(end, share)
+  if road != :ramp { return point }
+  swing = (share * layout.full_turn).sin() * ramp_swing / start.distance(end)
+  point.plus((start.y - end.y) * swing, (end.x - start.x) * swing)
+}
+
+pub fn course(road: Road, from: Tile, to: Tile) -> Text {
+  pieces = if road == :ramp { 16 } else { 1 }
+  layout.path_through(
+    List.filled_by(pieces + 1, i => point_along(road, from, to, F64(i) / F64(pieces)))
+  )
+}
+
+// All the edges are drawn before any surface, so that roads run into each other.
+pub view Roads(town: Town) {
+  for link, road in town.roads {
+    path = course(road, link.first, link.second)
+    if road == :bridge {
+      <path class="reflection" d={path} transform="translate(0 7)"/>
+    }
+    <path class="edge {road.name}" d={path}/>
+  }
+  for link, road in town.roads {
+    path = course(road, link.first, link.second)
+    <path class="surface {road.name}" d={path}/>
+    if road == :bridge { <path class="planks" d={path}/> }
+  }
+  for link, road in town.roads {
+    if road.steepness(link) > bicycle.gentle_grade {
+      <path class="steep" d={course(road, link.first, link.second)} pathLength="10"/>
+    }
+  }
+}
+
+data Sign { at: Point, kg: Int }
+
+fn slope_signs(town: Town) -> List<Sign> {
+  var signs = List<Sign>()
+  for link, road in town.roads {
+    kg = bicycle.climb_limit(road.steepness(link)) else continue
+    signs.push(Sign { at: layout.midpoint(link.first, link.second), kg })
+  }
+
+  signs
+}
+
+// A sign stands in the wedge between two roads that leave a tile by neighboring sides.
+fn corner_signs(town: Town) -> List<Sign> {
+  kg = bicycle.corner_limit(:sharp) else return []
+  var signs = List<Sign>()
+  for tile in 0..hex.tile_count {
+    for side, heading in Heading.all {
+      one = hex.neighbor(tile, heading) else continue
+      other = hex.neighbor(tile, Heading.all[(side + 1) % 6]) else continue
+      if town.roads.has(Link(tile, one)) and town.roads.has(Link(tile, other)) {
+        signs.push(Sign { at: layout.center(tile).toward(layout.midpoint(one, other), 0.36), kg })
+      }
+    }
+  }
+
+  signs
+}
+
+pub view Signs(town: Town) {
+  for i, sign in slope_signs(town) key i {
+    <g class="sign slope" transform={sign.at.translation()}>
+      <circle r="14"/>
+      <text y="4">"{sign.kg}"</text>
+    </g>
+  }
+  for i, sign in corner_signs(town) key i {
+    <g class="sign corner" transform={sign.at.translation()}>
+      <path d="M 0 -16 L 16 0 L 0 16 L -16 0 Z"/>
+      <text y="4">"{sign.kg}"</text>
+    </g>
+  }
+}
