@@ -1,8 +1,15 @@
 import ./map/map { ValleyMap }
+import ./toolbar { Toolbar }
 
 view Page() {
   <main class="light">
-    <h1>"Seven on One Bicycle"</h1>
-    <ValleyMap/>
+    <section class="valley">
+      <header>
+        <h1>"Seven " <i>"on"</i> " One Bicycle"</h1>
+      </header>
+      <div class="stage"><ValleyMap/></div>
+      <Toolbar/>
+    </section>
+    <aside></aside>
   </main>
 }

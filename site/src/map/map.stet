@@ -1,16 +1,50 @@
 // The picture of the valley, in layers from back to front.
-import ../game
-import ./layout
+import ../editor
+import ./guides
+import ./layout { Point }
 import ./scenery { Scenery }
 import ./streets
 import ./terrain
 
+// The event gives pixels on the screen, and the picture may be drawn at any size.
+fn point_of(event: PointerEvent) -> Point {
+  scale = layout.width / max(event.width, 1.0)
+  Point { x: event.x * scale, y: event.y * scale }
+}
+
 pub view ValleyMap() {
-  <svg id="map" viewBox="0 0 {layout.width} {layout.height}" role="img" aria-label="The valley">
+  // Only the pointer that began a drag can carry it on, so a stray finger builds nothing.
+  var held_pointer: Int? = none
+
+  fn is_stray(event: PointerEvent) -> Bool { @held_pointer is some(id) and id != event.id }
+
+  <svg
+    id="map"
+    viewBox="0 0 {layout.width} {layout.height}"
+    role="application"
+    aria-label="The valley"
+    on.pointerdown={
+      if event.button != 0 or is_stray(event) { return }
+      @held_pointer = event.id
+      editor.press(point_of(event))
+    }
+    on.pointermove={if not is_stray(event) { editor.move(point_of(event)) }}
+    on.pointerup={
+      if is_stray(event) { return }
+      @held_pointer = none
+      editor.release(point_of(event))
+    }
+    on.pointercancel={
+      @held_pointer = none
+      editor.cancel()
+    }
+    on.pointerleave={editor.leave()}
+  >
     <terrain.Sky/>
     <terrain.Land/>
-    <streets.Roads town={game.town}/>
-    <Scenery town={game.town}/>
-    <streets.Signs town={game.town}/>
+    <guides.Cursor/>
+    <streets.Roads town={editor.draft}/>
+    <Scenery town={editor.draft}/>
+    <streets.Signs town={editor.draft}/>
   </svg>
 }

@@ -11,14 +11,14 @@ pub type Refusal = misfit(Misfit) | too_dear | unsuitable(Place) | crowded
 
 // All the coins that the town has been given by this year.
 pub table budget(year: Year) -> Int {
-  1 => 14
-  2 => 26
-  3 => 30
-  4 => 34
-  5 => 38
-  6 => 48
-  7 => 56
-  8 => 64
+  1 => 16
+  2 => 28
+  3 => 33
+  4 => 38
+  5 => 45
+  6 => 55
+  7 => 62
+  8 => 70
 }
 
 pub type Town {

@@ -15,9 +15,9 @@ test "each kind of road has its price, and digging it up refunds that" {
 test "the last coin can be spent, and no more" {
   var town = Town()
   lay(edit town, :bridge, [(6, 5), (7, 5), (7, 6), (7, 7), (7, 8)])
-  lay(edit town, :street, [(0, 6), (1, 6), (2, 6)])
+  lay(edit town, :street, [(0, 6), (1, 6), (2, 6), (3, 6), (4, 6)])
   expect town.coins() == 0
-  expect lay(edit town, :street, [(2, 6), (3, 6)]) fails Refusal.too_dear
+  expect lay(edit town, :street, [(4, 6), (5, 6)]) fails Refusal.too_dear
 }
 
 test "a road has to suit the land" {

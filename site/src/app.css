@@ -1,0 +1,37 @@
+main {
+  display: grid;
+  grid-template-columns: minmax(0, 1fr) clamp(360px, 29vw, 480px);
+  height: 100dvh;
+  color: var(--ink);
+}
+
+.valley {
+  display: grid;
+  grid-template: auto minmax(0, 1fr) auto auto / minmax(0, 1fr);
+  gap: 8px;
+  padding: 14px 20px 12px;
+  background: linear-gradient(#c5e4ee, #e8f1e4 35%, #f8ecd0);
+}
+
+header { display: flex; flex-wrap: wrap; gap: 6px 16px; align-items: center; }
+h1 { margin-right: auto; font-size: clamp(1.5rem, 2.3vw, 2.1rem); letter-spacing: -0.01em; }
+h1 i { color: var(--primary-text); font-weight: 400; }
+
+.stage { display: grid; place-items: center; container-type: size; }
+
+aside {
+  display: flex;
+  flex-direction: column;
+  gap: 12px;
+  padding: 16px 20px;
+  overflow-y: auto;
+  border-left: 1px solid var(--line);
+  background: var(--paper);
+}
+
+@media (max-width: 860px) {
+  main { display: block; height: auto; }
+  .valley { grid-template-rows: none; padding-inline: 8px; }
+  .stage { aspect-ratio: 1080 / 716; }
+  aside { border-left: none; }
+}

@@ -1,0 +1,76 @@
+import test_tabs { css }
+import ./player { click_point, click_tile, drag, hover, open_game, text_of }
+import ./rules/sketch { at }
+
+with test_tabs
+
+test "a drag lays a street, even over tiles that the pointer skipped" {
+  tab = open_game()
+  expect text_of(tab, "#coins") == "12 coins"
+  drag(tab, [(3, 6), (6, 6)])
+  expect tab.count(css(".surface.street")) == 7 and text_of(tab, "#coins") == "9 coins"
+  expect tab.count(css(".surface[d='M 442.0 478.0 L 520.0 478.0']")) == 1
+}
+
+test "two clicks lay a street, and two on one tile lay nothing" {
+  tab = open_game()
+  click_tile(tab, 3, 6)
+  click_tile(tab, 3, 6)
+  hover(tab, 5, 6)
+  expect text_of(tab, "#coins") == "12 coins"
+  click_tile(tab, 3, 6)
+  click_tile(tab, 5, 6)
+  hover(tab, 1, 6)
+  expect text_of(tab, "#coins") == "10 coins"
+}
+
+test "dragging back to the start, or changing tools while aiming, builds nothing" {
+  tab = open_game()
+  drag(tab, [(3, 6), (4, 6), (3, 6)])
+  click_tile(tab, 5, 6)
+  tab.click("Ramp")
+  hover(tab, 1, 6)
+  expect text_of(tab, "#coins") == "12 coins"
+}
+
+test "water needs a bridge" {
+  tab = open_game()
+  drag(tab, [(6, 6), (8, 6)])
+  expect text_of(tab, "#hint") == "Only a bridge can cross the water."
+  tab.click("Bridge")
+  drag(tab, [(6, 6), (8, 6)])
+  expect tab.count(css(".surface.bridge")) == 2 and text_of(tab, "#coins") == "6 coins"
+}
+
+test "a road goes only as far as the coins do" {
+  tab = open_game()
+  tab.click("Bridge")
+  drag(tab, [(5, 7), (10, 7)])
+  expect tab.count(css(".surface.bridge")) == 4 and text_of(tab, "#coins") == "0 coins"
+  expect tab.has_text(css("#hint"), "There aren't enough coins.")
+}
+
+test "clicking a steep street's sign makes it a ramp, and removing that refunds it" {
+  tab = open_game()
+  sign = layout.midpoint(at(3, 5), at(4, 5))
+  drag(tab, [(3, 5), (4, 5)])
+  expect text_of(tab, ".sign.slope") == "170"
+  tab.click("Ramp")
+  click_point(tab, sign)
+  expect tab.count(css(".sign.slope")) == 0 and text_of(tab, "#coins") == "9 coins"
+  tab.click("Remove")
+  click_point(tab, sign)
+  expect tab.count(css(".surface")) == 4 and text_of(tab, "#coins") == "12 coins"
+}
+
+test "a second finger doesn't steer a drag, and an interrupted one builds nothing" {
+  tab = open_game()
+  spots = [3, 5, 0].map(x => layout.center(at(x, 6)))
+  tab.finger_down(css("#map"), spots[0].x, spots[0].y)
+  tab.finger_move(css("#map"), spots[1].x, spots[1].y)
+  tab.finger_down(css("#map"), spots[2].x, spots[2].y, finger: 2)
+  tab.finger_up(finger: 2)
+  expect text_of(tab, "#coins") == "10 coins"
+  tab.cancel_touch()
+  expect text_of(tab, "#coins") == "12 coins"
+}

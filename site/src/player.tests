@@ -1,0 +1,37 @@
+// Helpers that use the page as a player would. A tile is written as (column, row).
+import test_tabs { BrowserTab, css, open_tab }
+import ./map/layout { Point }
+import ./rules/sketch { at }
+
+pub fn open_game() -> BrowserTab {
+  tab = open_tab("/")
+  tab.resize(1440, 900)
+  tab
+}
+
+pub fn text_of(tab: BrowserTab, selector: Str) -> Text { tab.texts(css(selector)).join(" | ") }
+
+pub fn point_at(tab: BrowserTab, point: Point) { tab.point_at(css("#map"), point.x, point.y) }
+
+pub fn hover(tab: BrowserTab, x: Int, y: Int) { point_at(tab, layout.center(at(x, y))) }
+
+pub fn click_point(tab: BrowserTab, point: Point) {
+  point_at(tab, point)
+  tab.pointer_down()
+  tab.pointer_up()
+}
+
+pub fn click_tile(tab: BrowserTab, x: Int, y: Int) { click_point(tab, layout.center(at(x, y))) }
+
+// Drags through these tiles, and doesn't let go.
+pub fn begin_drag(tab: BrowserTab, tiles: [(Int, Int)]) {
+  for i, (x, y) in tiles {
+    hover(tab, x, y)
+    if i == 0 { tab.pointer_down() }
+  }
+}
+
+pub fn drag(tab: BrowserTab, tiles: [(Int, Int)]) {
+  begin_drag(tab, tiles)
+  tab.pointer_up()
+}
