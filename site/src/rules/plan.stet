@@ -17,9 +17,9 @@ pub type Plan =
   // aboard, and they can't get to this stop.
   | stranded(Place, Crew)
 
-spec fn end_of(points: [Waypoint]) -> Waypoint { points[points.size - 1] }
+pub spec fn end_of(points: [Waypoint]) -> Waypoint { points[points.size - 1] }
 
-spec fn is_quickest_trip(town: Town, points: [Waypoint]) -> Bool {
+pub spec fn is_quickest_trip(town: Town, points: [Waypoint]) -> Bool {
   is_trip(town, points) and every other: List<Waypoint> {
     if is_trip(town, other) { end_of(points).clock <= end_of(other).clock }
   }
@@ -29,7 +29,7 @@ spec fn is_needed(town: Town, stop: Place, aboard: Crew) -> Bool {
   any rider: Rider { aboard.has(rider) and destination(rider, town.year) == stop }
 }
 
-spec fn gets_to(town: Town, points: [Waypoint], stop: Place) -> Bool {
+pub spec fn gets_to(town: Town, points: [Waypoint], stop: Place) -> Bool {
   is_ride(town, points) and town.sites.get(stop) == end_of(points).state.tile
 }
 

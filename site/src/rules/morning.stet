@@ -1,0 +1,109 @@
+// What the page tells of a morning: the ride, its stops, and what went wrong if it isn't a trip.
+import ./bicycle { Grade }
+import ./crew { Crew }
+import ./hex { Corner, Heading, Tile }
+import ./places { Place }
+import ./plan
+import ./ride { State, Waypoint }
+import ./search { Arrivals }
+import ./town { Town }
+
+pub type Cause = unbuilt | no_road | hill(top: Tile, grade: Grade) | corner(Corner)
+
+// `is_stranded` means that some other ride gets to the stop, but not one that drops as many riders.
+pub data Trouble { stop: Place, cause: Cause, is_stranded: Bool }
+
+// If there's trouble, the ride goes as far as the obstacle.
+pub data Morning { ride: List<Waypoint>, trouble: Trouble? } where ride.size > 0
+
+// The clock is read once the riders have hopped off.
+pub data DropOff { key place: Place, clock: Int }
+
+pub fn Morning.new(town: Town) -> Morning {
+  claim ride.is_ride(town, result.ride)
+  claim match result.trouble {
+    none => plan.is_quickest_trip(town, result.ride)
+    some(_) => every points: List<Waypoint> { not ride.is_trip(town, points) }
+  }
+
+  claim if result.trouble is some(trouble) {
+    every points: List<Waypoint> {
+      if plan.gets_to(town, points, trouble.stop) {
+        trouble.is_stranded and plan.end_of(points).state.crew != result.end().state.crew
+      }
+    }
+  }
+
+  arrivals = search.explore(town)
+  match plan.choose(town, arrivals) {
+    :trip(points) => Morning { ride: points, trouble: none }
+    :unreachable(stop) => try_for(town, arrivals, stop, none)
+    :stranded(stop, aboard) => try_for(town, arrivals, stop, aboard)
+  }
+}
+
+pub fn Morning.end(self) -> Waypoint { @ride[@ride.size - 1] }
+
+pub fn Morning.drop_offs(self, town: Town) -> List<DropOff> {
+  var found = List<DropOff>()
+  for i in 1..@ride.size {
+    if @ride[i].state.crew == @ride[i - 1].state.crew { continue }
+    place = town.place_at(@ride[i].state.tile) else panic("riders hop off only at a building")
+    found.push(DropOff { place, clock: @ride[i].clock })
+  }
+
+  found
+}
+
+// Rides as near to the stop as the roads and the load allow, to see what's in the way.
+fn try_for(town: Town, arrivals: Arrivals, stop: Place, aboard: Crew?) -> Morning {
+  proved require search.is_explored(town, arrivals)
+  proved require any state, _ in arrivals { aboard is none or aboard == state.crew }
+  claim ride.is_ride(town, result.ride) and (aboard is none or aboard == result.end().state.crew)
+  claim result.trouble is some(trouble)
+    and trouble.stop == stop
+    and trouble.is_stranded == (aboard is not none)
+
+  steps = steps_to(town, stop)
+  candidates = arrivals.keys().filter(state => aboard is none or aboard == state.crew)
+  nearest = candidates.min_by(state => {
+    (steps.get(state.tile) else hex.tile_count, state.crew.kg(town.year), arrivals[state].clock)
+  }) else panic("some ride has this crew")
+
+  cause = if town.sites.has(stop) { obstacle(town, nearest, steps) } else { Cause.unbuilt }
+  Morning {
+    ride: search.ride_to(town, arrivals, nearest),
+    trouble: Trouble { stop, cause, is_stranded: aboard is not none },
+  }
+}
+
+// How many pieces of road there are from each tile to the stop, whatever their slopes and corners.
+fn steps_to(town: Town, stop: Place) -> Map<Tile, Int> {
+  site = town.sites.get(stop) else return Map()
+  var steps = Map<Tile, Int>(), queue = Deque<Tile>()
+  steps[site] = 0
+  queue.push_back(site)
+  while queue.pop_front() is some(tile) {
+    for next in hex.neighbors(tile) {
+      if steps.has(next) or town.grade(tile, next) is none { continue }
+      steps[next] = steps[tile] + 1
+      queue.push_back(next)
+    }
+  }
+
+  steps
+}
+
+// They can get no nearer than this state, so the next piece of road is too steep or too sharp.
+fn obstacle(town: Town, state: State, steps: Map<Tile, Int>) -> Cause {
+  steps_left = steps.get(state.tile) else return :no_road
+  for heading in Heading.all {
+    next = hex.neighbor(state.tile, heading) else continue
+    grade = town.grade(state.tile, next) else continue
+    if steps[next] >= steps_left { continue }
+    if not bicycle.can_climb(state.crew, town.year, grade) { return :hill(next, grade) }
+    return :corner(state.corner_toward(heading))
+  }
+
+  panic("they aren't at the stop, so some road leads nearer")
+}

@@ -1,0 +1,28 @@
+import ./sketch { at, town_along }
+
+test "trouble says whether the stop is missing, or only its street" {
+  var town = town_along(1, "nw nw bakery e e nursery ne ne village_school")
+  expect Morning(town).trouble == Trouble { stop: :windmill, cause: :unbuilt, is_stranded: false }
+  town.build(:windmill, at(3, 1))
+  expect Morning(town).trouble?.cause == :no_road
+  expect Morning(town).drop_offs(town).map(drop => drop.place)
+    == [:bakery, :nursery, :village_school]
+}
+
+test "the ride ends at the foot of a hill, with the lightest load that can get there" {
+  morning = Morning(town_along(1, "ne ne nursery ne ne village_school w nw windmill"))
+  expect morning.trouble?.cause == :hill(at(3, 1), 12)
+  expect morning.end().state.tile == at(4, 2) and morning.end().state.crew.kg(1) == 146
+}
+
+test "the ride ends at a corner that's too sharp" {
+  morning = Morning(town_along(1, "e nw nw nw ne ne windmill"))
+  expect morning.trouble?.cause == :corner(:sharp) and morning.end().state.tile == at(4, 6)
+}
+
+test "a family that's stranded in a dead end needs a U-turn" {
+  spokes = "w w bakery home se se nursery home e e e e e high_school"
+  morning = Morning(town_along(2, "{spokes} home ne nw nw ne village_school nw^ w windmill"))
+  expect morning.trouble
+    == Trouble { stop: :high_school, cause: :corner(:u_turn), is_stranded: true }
+}
