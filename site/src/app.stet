@@ -1,4 +1,6 @@
 import ./map/map { ValleyMap }
+import ./panel/stops { Stops }
+import ./panel/verdict { Verdict }
 import ./toolbar { Toolbar }
 
 view Page() {
@@ -10,6 +12,9 @@ view Page() {
       <div class="stage"><ValleyMap/></div>
       <Toolbar/>
     </section>
-    <aside></aside>
+    <aside>
+      <Verdict/>
+      <Stops/>
+    </aside>
   </main>
 }

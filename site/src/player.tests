@@ -35,3 +35,16 @@ pub fn drag(tab: BrowserTab, tiles: [(Int, Int)]) {
   begin_drag(tab, tiles)
   tab.pointer_up()
 }
+
+pub fn build(tab: BrowserTab, title: Str, x: Int, y: Int) {
+  tab.click("Build {title}")
+  click_tile(tab, x, y)
+}
+
+// Papa takes Mama up to the windmill, turns around, and freewheels back down to the bakery.
+pub fn finish_first_town(tab: BrowserTab) {
+  build(tab, "Windmill", 3, 0)
+  drag(tab, [(3, 2), (3, 1), (3, 0)])
+  build(tab, "Bakery", 1, 3)
+  drag(tab, [(2, 3), (1, 3)])
+}

@@ -1,6 +1,7 @@
 // The picture of the valley, in layers from back to front.
 import ../editor
 import ./guides
+import ./labels
 import ./layout { Point }
 import ./scenery { Scenery }
 import ./streets
@@ -43,8 +44,11 @@ pub view ValleyMap() {
     <terrain.Sky/>
     <terrain.Land/>
     <guides.Cursor/>
+    <labels.TroubleMark/>
     <streets.Roads town={editor.draft}/>
+    <guides.Sites/>
     <Scenery town={editor.draft}/>
+    <labels.Names town={editor.draft}/>
     <streets.Signs town={editor.draft}/>
   </svg>
 }

@@ -58,3 +58,16 @@ pub fn town_along(year: Year, directions: Str) -> Town {
 
   town
 }
+
+// A three-star town for each year, with the seconds that its trip takes. They were found and timed
+// by a separate program, which shares no code with this one.
+pub table fine_town(year: Year) -> (Str, Int) {
+  1 => ("ne nw nursery nw ne village_school nw^ w windmill sw se bakery", 535)
+  2 => ("nw nw bakery e e nursery e^ ne village_school ne ne e high_school e^ e windmill", 755)
+  3 => ("w nw bakery ne ne forest_school ne ne^ windmill e e village_school se se nursery e e high_school", 674)
+  4 => ("nw nw bakery ne ne forest_school e e village_school e se nursery e e music_school ne^ ne windmill w w high_school", 823)
+  5 => ("nw nw bakery ne ne ne^ windmill e e forest_school se se village_school se se se boatyard e e music_school", 687)
+  6 => ("nw nw bakery ne ne ne^ windmill e e village_school se se se se se high_school se se circus e e boatyard e se music_school", 907)
+  7 => ("nw nw bakery ne ne ne^ windmill e e e e e^ e goat_farm sw sw music_school se se sw boatyard sw se circus e e high_school", 993)
+  8 => ("nw nw bakery ne ne ne^ windmill e e e e e^ music_school e e^ observatory se se goat_farm sw sw sw sw sw circus ne ne boatyard", 1086)
+}

@@ -1,13 +1,69 @@
-// The eight years of the game.
+// The eight years of the game, and the player's progress through them.
+import json { Json }
+import ./family { Year, last_year }
 import ./hex { Tile }
+import ./morning { Morning }
+import ./ride
 import ./roads { Link }
 import ./town { Town }
 import ./valley
 
+pub table Chapter | title: Str                   | three_star_minutes: u8 | two_star_minutes: u8 {
+  first           | "All aboard"                 | 10                     | 13
+  second          | "Over the river"             | 14                     | 18
+  third           | "A third pair of legs"       | 13                     | 18
+  fourth          | "The tuba"                   | 15                     | 21
+  fifth           | "Sea legs"                   | 14                     | 21
+  sixth           | "Running away to the circus" | 17                     | 25
+  seventh         | "Goats"                      | 19                     | 28
+  eighth          | "The top of the world"       | 20                     | 32
+}
+
+pub table news(year: Year) -> Str {
+  1    => "They leave at eight. Give Mama and Papa somewhere to work, and streets to get there."
+  2    => "Theo starts high school on the far bank, and everyone's a little heavier."
+  3    => "Theo is twelve, and can pedal at last. Juno would rather learn up a tree."
+  4    => "Bea has taken up the tuba. The family agrees that she should practice far away."
+  5    => "Theo wants to build boats. Pip is too big for the nursery, and Bea can reach the pedals."
+  6    => "Juno is joining the circus, but will be home for supper. Otto moves up to high school."
+  7    => "Pip has met a goat, and thinks of nothing else. Otto can pedal now."
+  else => "Theo is off to study the stars, and Otto takes his place at the boatyard."
+}
+
+pub fn chapter(year: Year) -> Chapter { Chapter.all[year - 1] }
+
+// Any trip at all earns one star.
+pub fn Chapter.stars(self, seconds: Int) -> Int {
+  if seconds <= Int(@three_star_minutes) * 60 { return 3 }
+  if seconds <= Int(@two_star_minutes) * 60 { 2 } else { 1 }
+}
+
+// `times` has the length of the trip, in seconds, for each year that has been finished.
+pub data Progress { town: Town, times: Map<Year, u32> = Map() }
+
+pub Progress is Json
+
+pub fn Progress.new() -> Progress { Progress { town: first_town() } }
+
+// The last year can be finished again and again, to improve its time.
+pub fn Progress.finish_year(edit self) {
+  spec has_trip = any points: List<ride.Waypoint> { ride.is_trip(old @town, points) }
+  claim if has_trip {
+    @town.year == min(old @town.year + 1, last_year)
+  } else {
+    identical(self, old self)
+  }
+
+  morning = Morning(@town)
+  if morning.trouble is not none { return }
+  @times[@town.year] = u32(morning.end().clock)
+  @town.grow_older()
+}
+
 const school_lane: List<Tile> = [valley.home, 68, 55, 41, 29]
 
 // The game opens with one lane, so that there's something to copy.
-pub fn first_town() -> Town {
+fn first_town() -> Town {
   var town = Town()
   {
     for i in 1..school_lane.size { town.lay(Link(school_lane[i - 1], school_lane[i]), :street) }

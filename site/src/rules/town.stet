@@ -104,6 +104,7 @@ pub fn Town.build(edit self, place: Place, tile: Tile) fails Refusal {
 pub fn Town.demolish(edit self, place: Place) { @sites.swap_remove(place) }
 
 pub fn Town.grow_older(edit self) {
+  claim @year == min(old @year + 1, last_year)
   claim identical(@roads, old @roads) and identical(@sites, old @sites)
 
   if @year < last_year { @year += 1 }

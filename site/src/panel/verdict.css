@@ -1,0 +1,5 @@
+section { display: grid; gap: 6px; padding: 12px 14px; border-radius: 12px; background: #fdebd9; }
+section.works { background: #e5f2d9; }
+h3 { font-size: 1.15rem; }
+p { font-size: 14px; line-height: 1.4; }
+button { margin-top: 2px; }

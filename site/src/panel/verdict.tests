@@ -1,0 +1,58 @@
+import test_tabs { css }
+import ../player { build, click_tile, drag, finish_first_town, open_game, text_of }
+
+with test_tabs
+
+test "the verdict leads a new player from one missing piece to the next" {
+  tab = open_game()
+  expect text_of(tab, "#verdict h3") == "They can't reach the Windmill"
+  tab.click("Build the Windmill")
+  click_tile(tab, 3, 0)
+  expect text_of(tab, "#verdict p") == "No road leads there from home. Drag one out to its door."
+  expect text_of(tab, ".name.missed") == "Windmill"
+  drag(tab, [(3, 2), (3, 1), (3, 0)])
+  expect text_of(tab, "#verdict h3") == "They can't reach the Bakery"
+  expect text_of(tab, "#verdict p") == "It isn't built yet. Find a site for Papa, beside the wheat."
+  expect text_of(tab, ".name.missed") == ""
+}
+
+// The first leg is 56 + 59 + 20 seconds, the second 81 + 84 + 20, the third 79 + 64 + 20, and the
+// last 55 + 28 + 25 + 48 + 20.
+test "a town that works has a timetable, and its stops are numbered on the map" {
+  tab = open_game()
+  finish_first_town(tab)
+  expect text_of(tab, "#verdict h3") == "Everyone is there by 8:10:59"
+  expect text_of(tab, "#stops strong") == "Nursery | Village School | Windmill | Bakery"
+  expect text_of(tab, "#stops .time") == "8:02:15 | 8:05:20 | 8:08:03 | 8:10:59"
+  expect text_of(tab, "#stops .rider") == "Juno | Pip | Theo | Bea | Otto | Mama | Papa"
+  expect text_of(tab, ".name") == "4. Bakery | 3. Windmill | 1. Nursery | 2. Village School"
+  expect tab.count(css("#trouble")) == 0
+}
+
+test "a hill that's too steep is explained, and ringed on the map" {
+  tab = open_game()
+  build(tab, "Windmill", 1, 1)
+  drag(tab, [(3, 2), (2, 1), (1, 1)])
+  expect text_of(tab, "#verdict p")
+    == "The lightest load that gets near it is 146 kg, and the 12% climb takes 90 kg at most. "
+      + "Try a ramp, or a gentler way up."
+  expect tab.attribute(css("#trouble"), "transform") == "translate(266.5 190.0)"
+}
+
+test "only the glowing tiles take a building, and a miss leaves it in hand" {
+  tab = open_game()
+  tab.click("Build Bakery")
+
+  // Seven tiles are beside the wheat, but one of them is next to the nursery.
+  expect tab.count(css(".site")) == 6
+  click_tile(tab, 5, 7)
+  expect text_of(tab, "#hint") == "Not there. The Bakery needs open land beside the wheat."
+  click_tile(tab, 2, 4)
+  expect text_of(tab, "#hint") == "That's too close. Leave a tile between buildings."
+  click_tile(tab, 1, 6)
+  expect tab.count(css(".site")) == 0
+
+  tab.click("Move Bakery")
+  click_tile(tab, 0, 6)
+  expect tab.attribute(css("[data-place=bakery]"), "transform") == "translate(52.0 471.0)"
+}

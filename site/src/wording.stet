@@ -1,0 +1,44 @@
+// Puts the rules' answers into words.
+import ./rules/bicycle
+import ./rules/crew { Crew }
+import ./rules/family { Rider, Year }
+import ./rules/morning { Trouble }
+
+const hour_of_leaving = 8
+
+pub fn time_of_day(clock: Int) -> Text {
+  "{hour_of_leaving + clock / 3600}:{(clock / 60 % 60).zero_pad(2)}:{(clock % 60).zero_pad(2)}"
+}
+
+pub fn names(riders: [Rider]) -> Text {
+  titles = riders.map(rider => rider.title)
+  if titles.size < 2 { return titles.join("") }
+  titles[..titles.size - 1].join(", ") + " and {titles[titles.size - 1]}"
+}
+
+// `aboard` is who's on the bicycle when it comes to a halt.
+pub fn explanation(trouble: Trouble, aboard: Crew, year: Year) -> Text {
+  (obstacle, limit, cure) = match trouble.cause {
+    :unbuilt => {
+      riders = names(family.bound_for(trouble.stop, year))
+      return "It isn't built yet. Find a site for {riders}, {trouble.stop.needs}."
+    }
+    :no_road => return "No road leads there from home. Drag one out to its door."
+    :hill(_, grade) =>
+      ("the {grade}% climb", bicycle.climb_limit(grade), "Try a ramp, or a gentler way up")
+    :corner(:u_turn) => ("a U-turn", bicycle.corner_limit(:u_turn), "Give them a road onward")
+    :corner(corner) => ("the sharp corner", bicycle.corner_limit(corner), "Try a wider bend")
+  }
+
+  load = if trouble.is_stranded {
+    "Each stop works alone, but not all in one trip. {names(aboard.riders())} are left stuck, at"
+  } else {
+    "The lightest load that gets near it is"
+  }
+
+  most = limit else panic("only a limit can stop them")
+  "{load} {aboard.kg(year)} kg, and {obstacle} takes {most} kg at most. {cure}."
+}
+
+expect [0, 570, 3725].map(time_of_day) == ["8:00:00", "8:09:30", "9:02:05"]
+expect names([:pip]) == "Pip" and names([:theo, :bea, :otto]) == "Theo, Bea and Otto"
