@@ -1,3 +1,4 @@
+import widgets/tooltips { Tooltips }
 import ./map/map { ValleyMap }
 import ./panel/stops { Stops }
 import ./panel/verdict { Verdict }
@@ -16,5 +17,6 @@ view Page() {
       <Verdict/>
       <Stops/>
     </aside>
+    <Tooltips/>
   </main>
 }

@@ -1,12 +1,36 @@
-// The state of the game.
+// The state of the game, which is kept in the browser, and its history for Undo.
+import storage
+import extra/undo { History }
 import ./rules/morning { Morning }
-import ./rules/story
+import ./rules/story { Progress }
 import ./rules/town { Town }
 
-pub var town = story.Progress().town
+var history = History<Progress>.new()
 
+// If another tab changes the game, undoing a step here would erase its work.
+live saved = storage.slot("seven-on-one-bicycle", Progress(), on.outside_change: @history.clear())
+
+pub live town = @saved.value.town
 pub live year = @town.year
 pub live morning = Morning(@town)
 pub live drop_offs = @morning.drop_offs(@town)
+pub live can_undo = @history.can_undo()
+pub live can_redo = @history.can_redo()
 
-pub fn rebuild(take changed: Town) { @town = changed }
+pub fn rebuild(take changed: Town) { step_to(Progress { ..@saved.value, town: changed }) }
+
+fn step_to(take progress: Progress) {
+  if progress == @saved.value { return }
+  @history.record(@saved.value)
+  @saved.set(progress)
+}
+
+pub fn undo() {
+  var progress = copy @saved.value
+  if @history.undo(edit progress) { @saved.set(progress) }
+}
+
+pub fn redo() {
+  var progress = copy @saved.value
+  if @history.redo(edit progress) { @saved.set(progress) }
+}

@@ -1,11 +1,20 @@
 // Helpers that use the page as a player would. A tile is written as (column, row).
+import json
 import test_tabs { BrowserTab, css, open_tab }
 import ./map/layout { Point }
 import ./rules/sketch { at }
+import ./rules/story { Progress }
+import ./rules/town { Town }
 
 pub fn open_game() -> BrowserTab {
   tab = open_tab("/")
   tab.resize(1440, 900)
+  tab
+}
+
+pub fn open_town(town: Town) -> BrowserTab {
+  tab = open_game()
+  tab.store(:local, "seven-on-one-bicycle", json.encode(Progress { town }))
   tab
 }
 

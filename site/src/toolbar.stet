@@ -1,6 +1,7 @@
 // The tools, the purse, and a line that says what the tool in hand will do.
 import icons { Icon }
 import ./editor
+import ./game
 import ./rules/tools { Tool }
 import ./rules/town { Refusal }
 
@@ -13,6 +14,26 @@ pub view Toolbar() {
       <ToolButton tool={:bulldozer} label="Remove"><Icon name={icons.shovel}/></ToolButton>
     </div>
     <p id="coins"><span class="coin"></span>{editor.draft.coins().with_noun("coin", "coins")}</p>
+    <div>
+      <button
+        class="ghost icon"
+        aria-label="Undo"
+        data-tip="Undo"
+        disabled={not game.can_undo}
+        on.click={game.undo()}
+      >
+        <Icon name={icons.undo_2}/>
+      </button>
+      <button
+        class="ghost icon"
+        aria-label="Redo"
+        data-tip="Redo"
+        disabled={not game.can_redo}
+        on.click={game.redo()}
+      >
+        <Icon name={icons.redo_2}/>
+      </button>
+    </div>
   </div>
   <p id="hint" role="status" class.refused={editor.refusal is not none}>
     {editor.refusal.map(excuse) else advice(editor.tool, editor.is_aiming)}

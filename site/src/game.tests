@@ -1,0 +1,40 @@
+import test_tabs { css }
+import ./player { drag, open_game, open_town, text_of }
+import ./rules/sketch { town_along }
+
+with test_tabs
+
+test "a whole drag is undone at once, and one that built nothing isn't a step" {
+  tab = open_game()
+  drag(tab, [(3, 6), (4, 6), (5, 6)])
+  drag(tab, [(6, 6), (7, 6)])
+  tab.click("Undo")
+  expect text_of(tab, "#coins") == "12 coins" and tab.is_disabled("Undo")
+  tab.click("Redo")
+  expect text_of(tab, "#coins") == "10 coins" and tab.is_disabled("Redo")
+}
+
+test "the town is still there after a reload" {
+  tab = open_game()
+  player.finish_first_town(tab)
+  tab.reload()
+  expect text_of(tab, "#verdict h3") == "Everyone is there by 8:10:59"
+}
+
+test "two tabs build one town, even in the middle of a drag, and can't undo each other's work" {
+  (one, other) = (open_game(), open_game())
+  player.begin_drag(one, [(3, 6), (4, 6)])
+  drag(other, [(3, 6), (1, 6)])
+  one.pointer_up()
+  expect (text_of(one, "#coins"), text_of(other, "#coins")) == ("9 coins", "9 coins")
+  expect other.is_disabled("Undo")
+}
+
+test "a saved town that breaks the rules gives way to a new game" {
+  tab = open_town(town_along(2, "e e e e e"))
+  expect tab.count(css(".surface.bridge")) == 2
+  text = tab.stored(:local, "seven-on-one-bicycle") else panic("nothing is saved")
+  tab.store(:local, "seven-on-one-bicycle", text.replace("bridge", "ramp"))
+  tab.reload()
+  expect tab.count(css(".surface")) == 4
+}
