@@ -1,5 +1,6 @@
 import widgets/tooltips { Tooltips }
 import ./map/map { ValleyMap }
+import ./panel/controls { Controls, Load }
 import ./panel/stops { Stops }
 import ./panel/verdict { Verdict }
 import ./toolbar { Toolbar }
@@ -14,6 +15,8 @@ view Page() {
       <Toolbar/>
     </section>
     <aside>
+      <Load/>
+      <Controls/>
       <Verdict/>
       <Stops/>
     </aside>

@@ -6,6 +6,7 @@ import ./layout { Point }
 import ./scenery { Scenery }
 import ./streets
 import ./terrain
+import ./traffic
 
 // The event gives pixels on the screen, and the picture may be drawn at any size.
 fn point_of(event: PointerEvent) -> Point {
@@ -46,9 +47,11 @@ pub view ValleyMap() {
     <guides.Cursor/>
     <labels.TroubleMark/>
     <streets.Roads town={editor.draft}/>
+    <traffic.Route/>
     <guides.Sites/>
     <Scenery town={editor.draft}/>
     <labels.Names town={editor.draft}/>
     <streets.Signs town={editor.draft}/>
+    <traffic.Family/>
   </svg>
 }

@@ -1,0 +1,61 @@
+import test_tabs { css, wait }
+import ./player { drag, finish_first_town, open_game, text_of }
+
+with test_tabs
+
+test "the load lightens at each stop, and more slopes and corners open up" {
+  tab = open_game()
+  finish_first_town(tab)
+  for (time, load, open) in [
+    ("134", "253 kg 7 aboard", ""),
+    ("135", "229 kg 5 aboard", "6% hill"),
+    ("320", "146 kg 2 aboard", "6% hill | Sharp turn | 8% hill"),
+    ("483", "82 kg 1 aboard", "6% hill | Sharp turn | 8% hill | U-turn | 12% hill"),
+  ] {
+    tab.type("Time", time)
+    expect text_of(tab, "#load") == load and text_of(tab, ".open .label") == open
+  }
+
+  expect text_of(tab, "#clock") == "8:08:03"
+}
+
+test "the map shows the route, with the bicycle on it and the children where they were dropped" {
+  tab = open_game()
+  finish_first_town(tab)
+  expect tab.count(css(".route")) == 10
+  tab.type("Time", "320")
+  expect tab.count(css("#map .wheel[transform='translate(286.0 225.0)']")) == 1
+  expect tab.attribute(css("#map .rider-juno"), "transform") == "translate(320.0 357.0)"
+}
+
+test "they set off once the town works, can be paused, and end up home again" {
+  tab = open_game()
+  tab.set_frame_rate(5)
+  finish_first_town(tab)
+  wait(2s)
+  tab.click("Pause")
+  paused = text_of(tab, "#clock")
+  wait(2s)
+  expect text_of(tab, "#clock") == paused and paused != "8:00:00"
+  tab.click("Ride")
+  wait(20s)
+  expect text_of(tab, "#clock") == "8:00:00" and tab.is_visible("Ride")
+}
+
+test "a ride that can't go on stays where it's stuck" {
+  tab = open_game()
+  tab.set_frame_rate(5)
+  tab.click("Ride")
+  wait(15s)
+  expect text_of(tab, "#clock") == "8:05:20" and tab.is_visible("Ride")
+}
+
+test "digging up the road under them sends them home" {
+  tab = open_game()
+  tab.click("Ride")
+  wait(500ms)
+  tab.click("Remove")
+  drag(tab, [(3, 6), (3, 5)])
+  wait(500ms)
+  expect text_of(tab, "#clock") == "8:00:00" and tab.is_disabled("Ride")
+}
