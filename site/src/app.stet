@@ -1,8 +1,11 @@
 import widgets/tooltips { Tooltips }
+import ./game
 import ./map/map { ValleyMap }
 import ./panel/controls { Controls, Load }
+import ./panel/portrait { Portrait }
 import ./panel/stops { Stops }
 import ./panel/verdict { Verdict }
+import ./playback
 import ./toolbar { Toolbar }
 
 view Page() {
@@ -15,6 +18,7 @@ view Page() {
       <Toolbar/>
     </section>
     <aside>
+      <Portrait scene={playback.scene} year={game.year} grade={playback.grade}/>
       <Load/>
       <Controls/>
       <Verdict/>

@@ -12,6 +12,7 @@ pub var is_playing = false
 pub live length = game.morning.end().clock
 pub live seconds = @clock.to_int_clamped(0, @length)
 pub live scene = Scene(game.morning, @clock)
+pub live grade = game.town.grade(@scene.from.tile, @scene.to.tile) else 0
 
 pub fn toggle() {
   if @seconds == @length { @clock = 0.0 }
