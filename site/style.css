@@ -11,6 +11,8 @@
   --radius: 10px;
 }
 
+h1, h2, h3, p { margin: 0; }
+
 /* Each rider has the same colors wherever they're drawn or named. */
 .rider-mama { --shirt: #dd5444; --skin: #b9794e; --hair: #33231d; }
 .rider-theo { --shirt: #2fa39a; --skin: #d39a6c; --hair: #3d2a20; }

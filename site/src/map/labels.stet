@@ -10,10 +10,8 @@ pub view Names(town: Town) {
     tile = town.sites.get(place) else continue
     turn = game.drop_offs.find_where(drop => drop.place == place)
     name = if turn is some(index) { "{index + 1}. {place.title}" } else { "{place.title}" }
-    width = F64(name.size) * 6.6 + 14.0
     <g class="name" class.missed={turn is none} transform={layout.center(tile).translation()}>
-      <rect x={-width / 2.0} y="-4" width={width} height="18" rx="9"/>
-      <text y="9.3">{name}</text>
+      <text y="21">{name}</text>
     </g>
   }
 }

@@ -24,6 +24,10 @@ pub fn Point.toward(self, other: Point, share: F64) -> Point {
 
 pub fn Point.distance(self, other: Point) -> F64 { (other.x - @x).hypot(other.y - @y) }
 
+pub fn Point.degrees_to(self, other: Point) -> F64 {
+  ((other.y - @y).atan2(other.x - @x) * 360.0 / full_turn).round()
+}
+
 // The point as it's written in a path.
 pub fn Point.xy(self) -> Text { "{@x.to_fixed(1)} {@y.to_fixed(1)}" }
 

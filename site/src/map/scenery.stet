@@ -11,6 +11,7 @@ import ./terrain
 fn has_cottage(town: Town, paved: Set<Tile>, tile: Tile) -> Bool {
   valley.cover(tile) == :grass
     and tile * 37 % 11 < town.year + 2
+    and hex.distance(tile, valley.home) > 1
     and not paved.has(tile)
     and hex.neighbors(tile).any(next => paved.has(next))
 }

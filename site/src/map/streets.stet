@@ -44,13 +44,16 @@ pub view Roads(town: Town) {
   }
 }
 
-data Sign { at: Point, kg: Int }
+// A slope's sign has an arrow that points uphill, at `degrees` clockwise from the east.
+data Sign { at: Point, kg: Int, degrees: F64 = 0.0 }
 
 fn slope_signs(town: Town) -> List<Sign> {
   var signs = List<Sign>()
   for link, road in town.roads {
     kg = bicycle.climb_limit(road.steepness(link)) else continue
-    signs.push(Sign { at: layout.midpoint(link.first, link.second), kg })
+    at = layout.midpoint(link.first, link.second)
+    top = if road.grade(link.first, link.second) > 0 { link.second } else { link.first }
+    signs.push(Sign { at, kg, degrees: at.degrees_to(layout.center(top)) })
   }
 
   signs
@@ -76,6 +79,7 @@ fn corner_signs(town: Town) -> List<Sign> {
 pub view Signs(town: Town) {
   for i, sign in slope_signs(town) key i {
     <g class="sign slope" transform={sign.at.translation()}>
+      <path d="M 23 0 L 10 -10 V 10 Z" transform="rotate({sign.degrees})"/>
       <circle r="14"/>
       <text y="4">"{sign.kg}"</text>
     </g>

@@ -44,7 +44,11 @@ pub view Cyclist(rider: Rider, year: Year, angle: F64) {
   }
   if family.destination(rider, year) == :music_school { <Tuba/> }
   <path class="shirt" stroke-width={9.0 + 10.0 * scale} d="M 0 -8 L {shoulder.xy()}"/>
-  <path class="arm" stroke-width={3.0 + 2.5 * scale} d="M {shoulder.xy()} Q 14 -13 {handlebar.xy()}"/>
+  <path
+    class="arm"
+    stroke-width={3.0 + 2.5 * scale}
+    d="M {shoulder.xy()} Q 14 -13 {handlebar.xy()}"
+  />
   <circle class="skin" r="3" transform={handlebar.translation()}/>
   <g transform="{shoulder.plus(3.0, -19.0 * head_scale).translation()} scale({head_scale})">
     <Head rider={rider}/>
@@ -60,7 +64,9 @@ view Head(rider: Rider) {
   }
   <circle class="skin" r="12"/>
   <circle class="skin" cx="12" cy="2.5" r="2.4"/>
-  if rider == :papa { <path class="hair" d="M -7 0 q 4 8 19 5 q 1 13 -9 12 q -11 -2 -10 -17 Z"/> }
+  if rider == :papa {
+    <path class="hair" d="M -7 0 q 4 8 19 5 q 1 13 -9 12 q -11 -2 -10 -17 Z"/>
+  }
   <circle class="cheek" cx="1.5" cy="4.5" r="2.6"/>
   <circle class="eye" cx="6.5" cy="0.8" r="1.4"/>
   <path class="smile" d="M 5 7 q 2.5 2 4.5 0"/>
