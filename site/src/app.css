@@ -13,9 +13,20 @@ main {
   background: linear-gradient(#c5e4ee, #e8f1e4 35%, #f8ecd0);
 }
 
-header { display: flex; flex-wrap: wrap; gap: 6px 16px; align-items: center; }
-h1 { margin-right: auto; font-size: clamp(1.5rem, 2.3vw, 2.1rem); letter-spacing: -0.01em; }
+header { display: flex; flex-wrap: wrap; gap: 6px; align-items: center; }
+header hgroup { margin-right: auto; }
+hgroup p { color: #5d5348; font-size: 14px; line-height: 1.4; }
+h1 { font-size: clamp(1.5rem, 2.3vw, 2.1rem); letter-spacing: -0.01em; }
 h1 i { color: var(--primary-text); font-weight: 400; }
+h2 { font-size: 1.45rem; }
+
+h2 small {
+  display: block;
+  color: var(--primary-text);
+  font: 700 11.5px var(--font-sans);
+  letter-spacing: 0.08em;
+  text-transform: uppercase;
+}
 
 .stage { display: grid; place-items: center; container-type: size; }
 

@@ -1,4 +1,6 @@
+import widgets/dialog { ConfirmDialog }
 import widgets/tooltips { Tooltips }
+import ./album { AlbumButton }
 import ./game
 import ./map/map { ValleyMap }
 import ./panel/controls { Controls, Load }
@@ -6,24 +8,35 @@ import ./panel/portrait { Portrait }
 import ./panel/stops { Stops }
 import ./panel/verdict { Verdict }
 import ./playback
+import ./rules/family { last_year }
+import ./rules/story
 import ./toolbar { Toolbar }
 
 view Page() {
   <main class="light">
     <section class="valley">
       <header>
-        <h1>"Seven " <i>"on"</i> " One Bicycle"</h1>
+        <hgroup>
+          <h1>"Seven " <i>"on"</i> " One Bicycle"</h1>
+          <p>"Build a town that's gentle enough for whoever is still aboard."</p>
+        </hgroup>
+        <AlbumButton/>
       </header>
       <div class="stage"><ValleyMap/></div>
       <Toolbar/>
     </section>
     <aside>
+      <hgroup id="chapter">
+        <h2><small>"Year {game.year} of {last_year}"</small>" {game.chapter.title}"</h2>
+        <p>{story.news(game.year)}</p>
+      </hgroup>
       <Portrait scene={playback.scene} year={game.year} grade={playback.grade}/>
       <Load/>
       <Controls/>
       <Verdict/>
       <Stops/>
     </aside>
+    <ConfirmDialog/>
     <Tooltips/>
   </main>
 }

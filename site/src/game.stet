@@ -11,13 +11,23 @@ var history = History<Progress>.new()
 live saved = storage.slot("seven-on-one-bicycle", Progress(), on.outside_change: @history.clear())
 
 pub live town = @saved.value.town
+pub live times = @saved.value.times
 pub live year = @town.year
+pub live chapter = story.chapter(@year)
 pub live morning = Morning(@town)
 pub live drop_offs = @morning.drop_offs(@town)
 pub live can_undo = @history.can_undo()
 pub live can_redo = @history.can_redo()
 
 pub fn rebuild(take changed: Town) { step_to(Progress { ..@saved.value, town: changed }) }
+
+pub fn finish_year() {
+  var progress = copy @saved.value
+  progress.finish_year()
+  step_to(progress)
+}
+
+pub fn start_over() { step_to(Progress()) }
 
 fn step_to(take progress: Progress) {
   if progress == @saved.value { return }

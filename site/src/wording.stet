@@ -3,6 +3,7 @@ import ./rules/bicycle
 import ./rules/crew { Crew }
 import ./rules/family { Rider, Year }
 import ./rules/morning { Trouble }
+import ./rules/story { Chapter }
 
 const hour_of_leaving = 8
 
@@ -14,6 +15,12 @@ pub fn names(riders: [Rider]) -> Text {
   titles = riders.map(rider => rider.title)
   if titles.size < 2 { return titles.join("") }
   titles[..titles.size - 1].join(", ") + " and {titles[titles.size - 1]}"
+}
+
+pub fn encouragement(chapter: Chapter, stars: Int) -> Text {
+  if stars == 3 { return "A perfect morning, with time to spare." }
+  minutes: Int = if stars == 2 { chapter.three_star_minutes } else { chapter.two_star_minutes }
+  "Make it by {time_of_day(minutes * 60)} for another star. Buildings are free to move."
 }
 
 // `aboard` is who's on the bicycle when it comes to a halt.

@@ -1,6 +1,8 @@
 // Says whether the morning works, and what to do next.
+import ../album { Stars }
 import ../editor
 import ../game
+import ../rules/family { last_year }
 import ../rules/morning { Trouble }
 import ../wording
 
@@ -20,6 +22,22 @@ view Problem(trouble: Trouble) {
   }
 }
 
+fn finish_year() {
+  if game.year == last_year { album.open() }
+  editor.pick(:road(:street))
+  game.finish_year()
+}
+
 view Success() {
-  <h3>"Everyone is there by {wording.time_of_day(game.morning.end().clock)}"</h3>
+  live seconds = game.morning.end().clock
+  live stars = game.chapter.stars(@seconds)
+
+  <div class="score">
+    <h3>"Everyone is there by {wording.time_of_day(@seconds)}"</h3>
+    <Stars count={@stars}/>
+  </div>
+  <p>{wording.encouragement(game.chapter, @stars)}</p>
+  <button class="primary" on.click={finish_year()}>
+    if game.year == last_year { "Finish the album" } else { "On to year {game.year + 1}" }
+  </button>
 }

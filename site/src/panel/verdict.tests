@@ -8,12 +8,13 @@ test "the verdict leads a new player from one missing piece to the next" {
   expect text_of(tab, "#verdict h3") == "They can't reach the Windmill"
   tab.click("Build the Windmill")
   click_tile(tab, 3, 0)
+  expect text_of(tab, "#verdict p") == "It isn't built yet. Find a site for Papa, beside the wheat."
+  build(tab, "Bakery", 1, 3)
   expect text_of(tab, "#verdict p") == "No road leads there from home. Drag one out to its door."
-  expect text_of(tab, ".name.missed") == "Windmill"
+  expect text_of(tab, ".name.missed") == "Bakery | Windmill"
   drag(tab, [(3, 2), (3, 1), (3, 0)])
   expect text_of(tab, "#verdict h3") == "They can't reach the Bakery"
-  expect text_of(tab, "#verdict p") == "It isn't built yet. Find a site for Papa, beside the wheat."
-  expect text_of(tab, ".name.missed") == ""
+  expect text_of(tab, ".name.missed") == "Bakery"
 }
 
 // The first leg is 56 + 59 + 20 seconds, the second 81 + 84 + 20, the third 79 + 64 + 20, and the
@@ -31,7 +32,9 @@ test "a town that works has a timetable, and its stops are numbered on the map" 
 
 test "a hill that's too steep is explained, and ringed on the map" {
   tab = open_game()
-  build(tab, "Windmill", 1, 1)
+  finish_first_town(tab)
+  tab.click("Move Windmill")
+  click_tile(tab, 1, 1)
   drag(tab, [(3, 2), (2, 1), (1, 1)])
   expect text_of(tab, "#verdict p")
     == "The lightest load that gets near it is 146 kg, and the 12% climb takes 90 kg at most. "

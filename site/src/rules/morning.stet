@@ -64,7 +64,7 @@ fn try_for(town: Town, arrivals: Arrivals, stop: Place, aboard: Crew?) -> Mornin
     and trouble.stop == stop
     and trouble.is_stranded == (aboard is not none)
 
-  steps = steps_to(town, stop)
+  steps = town.steps_to(stop)
   candidates = arrivals.keys().filter(state => aboard is none or aboard == state.crew)
   nearest = candidates.min_by(state => {
     (steps.get(state.tile) else hex.tile_count, state.crew.kg(town.year), arrivals[state].clock)
@@ -75,23 +75,6 @@ fn try_for(town: Town, arrivals: Arrivals, stop: Place, aboard: Crew?) -> Mornin
     ride: search.ride_to(town, arrivals, nearest),
     trouble: Trouble { stop, cause, is_stranded: aboard is not none },
   }
-}
-
-// How many pieces of road there are from each tile to the stop, whatever their slopes and corners.
-fn steps_to(town: Town, stop: Place) -> Map<Tile, Int> {
-  site = town.sites.get(stop) else return Map()
-  var steps = Map<Tile, Int>(), queue = Deque<Tile>()
-  steps[site] = 0
-  queue.push_back(site)
-  while queue.pop_front() is some(tile) {
-    for next in hex.neighbors(tile) {
-      if steps.has(next) or town.grade(tile, next) is none { continue }
-      steps[next] = steps[tile] + 1
-      queue.push_back(next)
-    }
-  }
-
-  steps
 }
 
 // They can get no nearer than this state, so the next piece of road is too steep or too sharp.

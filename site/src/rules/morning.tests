@@ -10,13 +10,14 @@ test "trouble says whether the stop is missing, or only its street" {
 }
 
 test "the ride ends at the foot of a hill, with the lightest load that can get there" {
-  morning = Morning(town_along(1, "ne ne nursery ne ne village_school w nw windmill"))
+  morning =
+    Morning(town_along(1, "w w bakery home ne ne nursery ne ne village_school w nw windmill"))
   expect morning.trouble?.cause == :hill(at(3, 1), 12)
   expect morning.end().state.tile == at(4, 2) and morning.end().state.crew.kg(1) == 146
 }
 
 test "the ride ends at a corner that's too sharp" {
-  morning = Morning(town_along(1, "e nw nw nw ne ne windmill"))
+  morning = Morning(town_along(1, "e nw nw nursery nw w bakery e ne village_school ne nw windmill"))
   expect morning.trouble?.cause == :corner(:sharp) and morning.end().state.tile == at(4, 6)
 }
 

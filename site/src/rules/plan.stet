@@ -129,13 +129,18 @@ fn missed_stop(town: Town, arrivals: Arrivals, aboard: Crew?) -> Place? {
     }
   }
 
-  for rider in Rider.all {
-    stop = destination(rider, town.year)
-    is_aboard = (aboard else crew.everyone).has(rider)
-    if is_aboard and not is_reached(town, arrivals, stop, aboard) { return stop }
-  }
+  left_out = Rider.all.filter(rider => {
+    (aboard else crew.everyone).has(rider)
+      and not is_reached(town, arrivals, destination(rider, town.year), aboard)
+  })
 
-  none
+  first = try left_out.min_by(rider => readiness(town, destination(rider, town.year)))
+  destination(first, town.year)
+}
+
+// The least ready stop is named first, since its riders may be the load that blocks the others.
+fn readiness(town: Town, stop: Place) -> (Bool, Bool) {
+  (town.sites.has(stop), town.steps_to(stop).has(ride.start.tile))
 }
 
 fn is_reached(town: Town, arrivals: Arrivals, stop: Place, aboard: Crew?) -> Bool {

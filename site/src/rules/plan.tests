@@ -46,3 +46,10 @@ test "dead ends can each be reached, but not in one trip" {
   :stranded(stop, left) = plan_for(town) else panic("they should be stranded")
   expect (stop, left.riders()) == (:high_school, [:theo, :juno, :pip, :papa])
 }
+
+test "a missing school is named before the hill that its pupil makes them too heavy for" {
+  var town = town_along(2, "ne nw nursery nw ne village_school ne nw windmill se sw sw w bakery")
+  expect plan_for(town) == :unreachable(:high_school)
+  town.build(:high_school, at(8, 2))
+  expect plan_for(town) == :unreachable(:high_school)
+}

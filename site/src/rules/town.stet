@@ -65,9 +65,21 @@ pub fn Town.place_at(self, tile: Tile) -> Place? {
   none
 }
 
-// This year's stops that have yet to be built.
-pub fn Town.unbuilt(self) -> List<Place> {
-  family.stops(@year).filter(place => not @sites.has(place))
+// How many pieces of road there are from each tile to the stop, whatever their slopes and corners.
+pub fn Town.steps_to(self, stop: Place) -> Map<Tile, Int> {
+  site = @sites.get(stop) else return Map()
+  var steps = Map<Tile, Int>(), queue = Deque<Tile>()
+  steps[site] = 0
+  queue.push_back(site)
+  while queue.pop_front() is some(tile) {
+    for next in hex.neighbors(tile) {
+      if steps.has(next) or @grade(tile, next) is none { continue }
+      steps[next] = steps[tile] + 1
+      queue.push_back(next)
+    }
+  }
+
+  steps
 }
 
 // Builds a piece of road. One that's already there is replaced, and its price is refunded.

@@ -44,7 +44,7 @@ test "a building needs a site that suits it, with room around it" {
   expect town.build(:nursery, at(4, 6)) fails Refusal.crowded
   town.build(:nursery, at(1, 6))
   expect town.build(:bakery, at(1, 5)) fails Refusal.crowded
-  expect town.unbuilt() == [:bakery, :windmill, :village_school]
+  expect town.sites.keys() == [:nursery]
 }
 
 test "a building can move next door" {

@@ -1,0 +1,22 @@
+.stars { color: #c98500; font-size: 1.3em; line-height: 1; white-space: nowrap; }
+#star-count { color: #8a5c00; font-weight: 700; }
+
+.album { width: 1120px; max-width: calc(100vw - 24px); background: #f8ecd0; }
+header { display: flex; gap: 12px; align-items: start; justify-content: space-between; }
+header button { flex: none; }
+h2 { font-size: 1.7rem; }
+
+.photos { display: grid; grid-template-columns: repeat(auto-fit, minmax(235px, 1fr)); gap: 20px; margin-top: 20px; }
+figure { margin: 0; padding: 8px; background: white; box-shadow: 0 2px 6px #4a3a1c30; rotate: -1deg; }
+figure:nth-child(even) { rotate: 1.2deg; }
+figcaption { display: grid; margin: 6px 4px 0; color: var(--ink); font-size: 14px; }
+
+.blank {
+  display: grid;
+  place-items: center;
+  aspect-ratio: 440 / 180;
+  border-radius: 12px;
+  background: #f3eee2;
+  color: #74695c;
+  font: italic 1.2rem var(--font-heading);
+}

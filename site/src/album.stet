@@ -1,0 +1,87 @@
+// The family album, which has a picture and a time for each year that's been finished.
+import icons { Icon }
+import widgets/dialog { Dialog }
+import ./editor
+import ./game
+import ./panel/portrait { Portrait }
+import ./rules/family { Year, last_year }
+import ./rules/ride
+import ./rules/scene { Scene }
+import ./rules/story
+import ./wording
+
+var is_open = false
+
+live is_complete = game.times.has(last_year)
+live star_count = game.times.map((year, seconds) => story.chapter(year).stars(seconds)).sum()
+
+pub fn open() { @is_open = true }
+
+pub view Stars(count: Int) {
+  <span class="stars" role="img" aria-label={count.with_noun("star", "stars")}>
+    {"★".repeat(count) + "☆".repeat(3 - count)}
+  </span>
+}
+
+pub view AlbumButton() {
+  <button class="ghost" aria-label="Album" on.click={open()}>
+    <Icon name={icons.book_heart}/>"Album"<span id="star-count">"★ {@star_count}"</span>
+  </button>
+  if @is_open { <Album/> }
+}
+
+view Album() {
+  action start_over() {
+    skip if running
+
+    detail = "This town and its album will be cleared away."
+    if not await dialog.confirm("Start again from year 1?", detail: detail, accept: "Start again") {
+      return
+    }
+
+    editor.pick(:road(:street))
+    game.start_over()
+    @is_open = false
+  }
+
+  <Dialog class="album" aria-label="The family album" on.close={@is_open = false}>
+    <header>
+      <div>
+        <h2>
+          if @is_complete { "Eight years on one bicycle" } else { "The family album" }
+        </h2>
+        <p>
+          if @is_complete { "Theo is asking for a bicycle of his own. " }
+          "You've earned {@star_count} of {3 * last_year} stars."
+        </p>
+      </div>
+      <button autofocus on.click={@is_open = false}>"Back to town"</button>
+    </header>
+    <div class="photos">
+      for year in 1..=last_year { <Photo year={year}/> }
+    </div>
+    <footer><button class="ghost" on.click={start_over()}>"Start a new town"</button></footer>
+  </Dialog>
+}
+
+view Photo(year: Year) {
+  chapter = story.chapter(year)
+
+  <figure>
+    if game.times.get(year) is some(seconds) {
+      <Portrait
+        scene={Scene { from: ride.start, to: ride.start, distance: F64(year) }}
+        year={year}
+      />
+      <figcaption>
+        <strong>"{year}. {chapter.title}"</strong>
+        <span class="result">
+          "{wording.time_of_day(seconds)} "<Stars count={chapter.stars(seconds)}/>
+        </span>
+      </figcaption>
+    } else {
+      <div class="blank">"Year {year}"</div>
+      <figcaption class="muted">"Still to come"</figcaption>
+    }
+  </figure>
+}

@@ -1,0 +1,44 @@
+import test_tabs { css }
+import ./player { build, drag, finish_first_town, open_game, open_town, text_of }
+import ./rules/sketch { fine_town, town_along }
+
+with test_tabs
+
+test "a finished year goes in the album, and the next brings coins, growth and a new stop" {
+  tab = open_game()
+  finish_first_town(tab)
+  expect text_of(tab, "#verdict .stars") == "★★☆"
+  expect tab.has_text(css("#verdict"), "Make it by 8:10:00 for another star.")
+
+  tab.double_click("On to year 2")
+  expect tab.has_text(css("#chapter"), "Over the river")
+  expect text_of(tab, "#coins") == "21 coins" and text_of(tab, "#load") == "269 kg 7 aboard"
+  expect text_of(tab, "#verdict h3") == "They can't reach the High School"
+  tab.click("Album")
+  expect text_of(tab, ".result") == "8:10:59 ★★☆" and tab.count(css(".blank")) == 7
+}
+
+test "stars add up over the years, and Undo takes a year back" {
+  tab = open_game()
+  finish_first_town(tab)
+  tab.click("On to year 2")
+  build(tab, "High School", 7, 1)
+  tab.click("Bridge")
+  drag(tab, [(3, 2), (4, 2), (6, 2), (7, 2), (8, 2), (7, 1), (3, 1)])
+  tab.click("On to year 3")
+  expect text_of(tab, "#star-count") == "★ 3"
+  tab.click("Undo")
+  expect text_of(tab, "#star-count") == "★ 2" and tab.is_visible("On to year 3")
+}
+
+test "the last year ends with the album, and starting again asks first" {
+  tab = open_town(town_along(8, fine_town(8).0))
+  tab.click("Finish the album")
+  expect tab.is_visible("Eight years on one bicycle") and text_of(tab, ".result") == "8:18:06 ★★★"
+  tab.click("Start a new town")
+  tab.click("Cancel")
+  expect text_of(tab, ".result") == "8:18:06 ★★★"
+  tab.click("Start a new town")
+  tab.click("Start again")
+  expect text_of(tab, "#star-count") == "★ 0" and text_of(tab, "#coins") == "12 coins"
+}
