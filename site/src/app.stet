@@ -1,7 +1,10 @@
 import widgets/dialog { ConfirmDialog }
+import widgets/shortcuts
 import widgets/tooltips { Tooltips }
 import ./album { AlbumButton }
+import ./commands
 import ./game
+import ./help { HelpButton }
 import ./map/map { ValleyMap }
 import ./panel/controls { Controls, Load }
 import ./panel/portrait { Portrait }
@@ -13,13 +16,19 @@ import ./rules/story
 import ./toolbar { Toolbar }
 
 view Page() {
-  <main class="light">
+  var listener = shortcuts.Listener()
+
+  <main
+    class="light"
+    on.keydown={if @listener.press(event, commands.all) is some(id) { commands.run(id) }}
+  >
     <section class="valley">
       <header>
         <hgroup>
           <h1>"Seven " <i>"on"</i> " One Bicycle"</h1>
           <p>"Build a town that's gentle enough for whoever is still aboard."</p>
         </hgroup>
+        <HelpButton/>
         <AlbumButton/>
       </header>
       <div class="stage"><ValleyMap/></div>

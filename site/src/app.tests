@@ -13,3 +13,9 @@ test "the game opens with a lane from home to the nursery and the village school
   expect tab.count(css(".surface.street")) == 4 and tab.count(css("#map [data-place]")) == 2
   expect tab.attribute(css("#map [data-place=nursery]"), "transform") == "translate(286.0 357.0)"
 }
+
+test "nothing that's clicked or typed at random breaks the page" {
+  set_time_limit(120s)
+  tab = open_tab("/")
+  expect tab.run_random_steps(60) succeeds
+}

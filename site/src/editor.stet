@@ -4,6 +4,7 @@ import ./map/layout { Point }
 import ./rules/hex { Tile }
 import ./rules/tools { Tool }
 import ./rules/town { Refusal }
+import ./rules/valley
 
 // A drag has to come this near a tile's center, so that clipping a corner doesn't count.
 const drag_reach = 33.0
@@ -36,11 +37,30 @@ pub live is_aiming = @gesture is :aiming(_)
 pub fn pick(chosen: Tool) {
   cancel()
   @tool = chosen
+
+  // On a phone this scrolls the map into view, and with a keyboard it's where to go next.
+  if chosen is :building(_) { Window.focus("map") }
 }
 
 pub fn cancel() {
   @gesture = :idle
   @last_refusal = none
+}
+
+// Gives up the gesture, and any building that's waiting for a site.
+pub fn put_down() {
+  pick(if @tool is :building(_) { :road(:street) } else { @tool })
+}
+
+// A step in the history may cross into a year that has no use for the building in hand.
+pub fn undo() {
+  put_down()
+  game.undo()
+}
+
+pub fn redo() {
+  put_down()
+  game.redo()
 }
 
 pub fn press(point: Point) {
@@ -89,6 +109,17 @@ pub fn release(point: Point) {
 }
 
 pub fn leave() { @cursor = none }
+
+pub fn move_cursor(across: Int, down: Int) {
+  from = @cursor else valley.home
+  @cursor = hex.at(hex.column(from) + across, hex.row(from) + down) else from
+}
+
+pub fn click_cursor() {
+  point = layout.center(@cursor else return move_cursor(0, 0))
+  press(point)
+  release(point)
+}
 
 fn finish() {
   done = copy @attempt

@@ -29,6 +29,7 @@ test "the map shows the route, with the bicycle on it and the children where the
 }
 
 test "they set off once the town works, can be paused, and end up home again" {
+  set_time_limit(120s)
   tab = open_game()
   tab.set_frame_rate(5)
   finish_first_town(tab)

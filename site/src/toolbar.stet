@@ -20,7 +20,7 @@ pub view Toolbar() {
         aria-label="Undo"
         data-tip="Undo"
         disabled={not game.can_undo}
-        on.click={game.undo()}
+        on.click={editor.undo()}
       >
         <Icon name={icons.undo_2}/>
       </button>
@@ -29,7 +29,7 @@ pub view Toolbar() {
         aria-label="Redo"
         data-tip="Redo"
         disabled={not game.can_redo}
-        on.click={game.redo()}
+        on.click={editor.redo()}
       >
         <Icon name={icons.redo_2}/>
       </button>

@@ -2,8 +2,11 @@
 import ./rules/bicycle
 import ./rules/crew { Crew }
 import ./rules/family { Rider, Year }
+import ./rules/hex { Tile }
 import ./rules/morning { Trouble }
 import ./rules/story { Chapter }
+import ./rules/town { Town }
+import ./rules/valley
 
 const hour_of_leaving = 8
 
@@ -15,6 +18,13 @@ pub fn names(riders: [Rider]) -> Text {
   titles = riders.map(rider => rider.title)
   if titles.size < 2 { return titles.join("") }
   titles[..titles.size - 1].join(", ") + " and {titles[titles.size - 1]}"
+}
+
+// What a screen reader says of a tile.
+pub fn description(town: Town, tile: Tile) -> Text {
+  ground = if tile == valley.home { "Home" } else { valley.cover(tile).name }
+  thing = town.place_at(tile)?.title else ground
+  "Column {hex.column(tile) + 1}, row {hex.row(tile) + 1}: {thing}, height {valley.height(tile)}"
 }
 
 pub fn encouragement(chapter: Chapter, stars: Int) -> Text {

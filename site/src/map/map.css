@@ -3,6 +3,7 @@ svg {
   display: block;
   width: min(100cqw, 100cqh * 1080 / 716);
   overflow: visible;
+  border-radius: 12px;
   cursor: pointer;
   touch-action: none;
   user-select: none;

@@ -1,5 +1,6 @@
 // The picture of the valley, in layers from back to front.
 import ../editor
+import ../wording
 import ./guides
 import ./labels
 import ./layout { Point }
@@ -14,6 +15,19 @@ fn point_of(event: PointerEvent) -> Point {
   Point { x: event.x * scale, y: event.y * scale }
 }
 
+fn press_key(event: KeyEvent) {
+  match event.key {
+    "ArrowLeft" => editor.move_cursor(-1, 0)
+    "ArrowRight" => editor.move_cursor(1, 0)
+    "ArrowUp" => editor.move_cursor(0, -1)
+    "ArrowDown" => editor.move_cursor(0, 1)
+    "Enter" | " " => editor.click_cursor()
+    else => return
+  }
+
+  event.prevent_default()
+}
+
 pub view ValleyMap() {
   // Only the pointer that began a drag can carry it on, so a stray finger builds nothing.
   var held_pointer: Int? = none
@@ -25,6 +39,8 @@ pub view ValleyMap() {
     viewBox="0 0 {layout.width} {layout.height}"
     role="application"
     aria-label="The valley"
+    tabindex="0"
+    on.keydown={press_key(event)}
     on.pointerdown={
       if event.button != 0 or is_stray(event) { return }
       @held_pointer = event.id
@@ -54,4 +70,7 @@ pub view ValleyMap() {
     <streets.Signs town={editor.draft}/>
     <traffic.Family/>
   </svg>
+  <p id="whereabouts" class="sr-only" aria-live="polite">
+    if editor.cursor is some(tile) { {wording.description(editor.draft, tile)} }
+  </p>
 }

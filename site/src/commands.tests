@@ -1,0 +1,51 @@
+import test_tabs { BrowserTab, css }
+import ./player { open_game, text_of }
+
+with test_tabs
+
+fn press_all(tab: BrowserTab, keys: Str) {
+  for name in keys.words() { tab.press(name) }
+}
+
+test "the first year can be built with the keyboard alone" {
+  tab = open_game()
+  tab.press_in("Build Windmill", "enter")
+  press_all(tab, "up up up up up up up enter")
+  expect text_of(tab, "#whereabouts") == "Column 4, row 1: Windmill, height 5"
+  press_all(tab, "enter down down enter")
+  tab.press_in("Build Bakery", "enter")
+  press_all(tab, "down left left enter enter right enter")
+  expect text_of(tab, "#verdict h3") == "Everyone is there by 8:10:59"
+}
+
+test "keys choose a tool, undo and redo" {
+  tab = open_game()
+  tab.focus(css("#map"))
+  press_all(tab, "2 up enter right enter")
+  expect tab.count(css(".surface.ramp")) == 1
+  tab.press("ctrl+z")
+  expect tab.count(css(".surface.ramp")) == 0
+  tab.press("ctrl+shift+z")
+  expect tab.count(css(".surface.ramp")) == 1
+}
+
+test "Escape drops a drag, and a building that's in hand" {
+  tab = open_game()
+  player.begin_drag(tab, [(3, 6), (5, 6)])
+  tab.press("escape")
+  tab.pointer_up()
+  expect text_of(tab, "#coins") == "12 coins"
+
+  tab.click("Build Bakery")
+  expect tab.count(css(".site")) == 6
+  tab.press("escape")
+  expect tab.count(css(".site")) == 0
+}
+
+test "the help opens and closes" {
+  tab = open_game()
+  tab.press("?")
+  expect tab.is_visible("Corners")
+  tab.click("Back to town")
+  expect not tab.is_visible("Corners")
+}
