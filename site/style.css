@@ -12,6 +12,7 @@
 }
 
 h1, h2, h3, p { margin: 0; }
+h2 { font-family: var(--font-heading); }
 
 /* Each rider has the same colors wherever they're drawn or named. */
 .rider-mama { --shirt: #dd5444; --skin: #b9794e; --hair: #33231d; }

@@ -18,7 +18,7 @@ header hgroup { margin-right: auto; }
 hgroup p { color: #5d5348; font-size: 14px; line-height: 1.4; }
 h1 { font-size: clamp(1.5rem, 2.3vw, 2.1rem); letter-spacing: -0.01em; }
 h1 i { color: var(--primary-text); font-weight: 400; }
-h2 { font-size: 1.45rem; }
+h2 { font-size: 1.6rem; }
 
 h2 small {
   display: block;

@@ -19,3 +19,15 @@ test "nothing that's clicked or typed at random breaks the page" {
   tab = open_tab("/")
   expect tab.run_random_steps(60) succeeds
 }
+
+test "the page fits a phone, where two taps lay a street" {
+  tab = open_tab("/")
+  tab.resize(360, 740)
+  expect not tab.overflows_horizontally(css("html"))
+  for x in [286.0, 442.0] {
+    tab.finger_down(css("#map"), x, 478.0)
+    tab.finger_up()
+  }
+
+  expect tab.texts(css("#coins")) == ["10 coins"]
+}

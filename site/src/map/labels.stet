@@ -1,4 +1,4 @@
-// The names under this year's stops, and the mark where the family gets stuck.
+// The names over this year's stops, and the mark where the family gets stuck.
 import ../game
 import ../rules/family
 import ../rules/morning { Trouble }
@@ -11,7 +11,7 @@ pub view Names(town: Town) {
     turn = game.drop_offs.find_where(drop => drop.place == place)
     name = if turn is some(index) { "{index + 1}. {place.title}" } else { "{place.title}" }
     <g class="name" class.missed={turn is none} transform={layout.center(tile).translation()}>
-      <text y="21">{name}</text>
+      <text y="-60">{name}</text>
     </g>
   }
 }

@@ -8,3 +8,5 @@ svg {
   touch-action: none;
   user-select: none;
 }
+
+svg:focus:not(:focus-visible) { outline: none; }

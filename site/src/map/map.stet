@@ -60,12 +60,12 @@ pub view ValleyMap() {
   >
     <terrain.Sky/>
     <terrain.Land/>
+    <guides.Sites/>
     <guides.Cursor/>
-    <labels.TroubleMark/>
     <streets.Roads town={editor.draft}/>
     <traffic.Route/>
-    <guides.Sites/>
     <Scenery town={editor.draft}/>
+    <labels.TroubleMark/>
     <labels.Names town={editor.draft}/>
     <streets.Signs town={editor.draft}/>
     <traffic.Family/>

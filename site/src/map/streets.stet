@@ -68,7 +68,7 @@ fn corner_signs(town: Town) -> List<Sign> {
       one = hex.neighbor(tile, heading) else continue
       other = hex.neighbor(tile, Heading.all[(side + 1) % 6]) else continue
       if town.roads.has(Link(tile, one)) and town.roads.has(Link(tile, other)) {
-        signs.push(Sign { at: layout.center(tile).toward(layout.midpoint(one, other), 0.36), kg })
+        signs.push(Sign { at: layout.center(tile).toward(layout.midpoint(one, other), 0.52), kg })
       }
     }
   }

@@ -4,3 +4,8 @@ section.works { background: #e5f2d9; }
 h3 { font-size: 1.15rem; }
 p { font-size: 14px; line-height: 1.4; }
 button { margin-top: 2px; }
+
+/* On a phone, the next thing to do belongs just under the map. */
+@media (max-width: 860px) {
+  section { order: -1; }
+}

@@ -21,7 +21,7 @@ pub table Chapter | title: Str                   | three_star_minutes: u8 | two_
 
 pub table news(year: Year) -> Str {
   1    => "They leave at eight. Give Mama and Papa somewhere to work, and streets to get there."
-  2    => "Theo starts high school on the far bank, and everyone's a little heavier."
+  2    => "Theo starts high school on the far bank, and all five have grown."
   3    => "Theo is twelve, and can pedal at last. Juno would rather learn up a tree."
   4    => "Bea has taken up the tuba. The family agrees that she should practice far away."
   5    => "Theo wants to build boats. Pip is too big for the nursery, and Bea can reach the pedals."
