@@ -40,7 +40,7 @@ view Help() {
       </Topic>
       <Topic title="Change your mind">
         "Buildings are free, and removing a road gives back every coin. The children get heavier "
-        "each year, so last year's hill may need a ramp."
+        "each year, so last year's hill may need a ramp. A school that they've outgrown fades."
       </Topic>
       <Topic title="With a keyboard">
         "On the map, the arrow keys move from tile to tile, and Enter or Space clicks."

@@ -58,6 +58,8 @@ fn advice(tool: Tool, is_aiming: Bool) -> Text {
     :road(:ramp) => "A ramp halves a steep slope. Drag up a hill, or click a round sign."
     :road(:bridge) => "Drag from bank to bank. Each piece that touches water is a bridge."
     :bulldozer => "Click a road or a building, or drag along a road. You get every coin back."
+    :building(place) if game.town.sites_for(place).is_empty() =>
+      "There's no room {place.needs}. Move or remove the building that's in the way."
     :building(place) => "Click a glowing tile. The {place.title} has to stand {place.needs}."
   }
 }

@@ -1,7 +1,6 @@
 // Marks on the ground that show where the tool in hand will work.
 import ../editor
 import ../game
-import ../rules/hex
 import ../rules/valley
 import ./buildings { Building }
 import ./layout
@@ -22,14 +21,12 @@ pub view Cursor() {
 pub view Sites() {
   :building(place) = editor.tool else return
 
-  for tile in 0..hex.tile_count {
-    if place.suits(tile) and game.town.has_room(place, tile) {
-      <g transform={layout.center(tile).translation()}>
-        <path class="site" d={hexagon} transform="scale(0.84)"/>
-        if editor.cursor == tile {
-          <g opacity="0.65" transform="translate(0 -7)"><Building place={place}/></g>
-        }
-      </g>
-    }
+  for tile in game.town.sites_for(place) {
+    <g transform={layout.center(tile).translation()}>
+      <path class="site" d={hexagon} transform="scale(0.84)"/>
+      if editor.cursor == tile {
+        <g opacity="0.65" transform="translate(0 -7)"><Building place={place}/></g>
+      }
+    </g>
   }
 }

@@ -1,4 +1,5 @@
 // All that stands up from the ground. It's drawn from north to south, so near things hide far ones.
+import ../rules/family
 import ../rules/hex { Tile }
 import ../rules/town { Town }
 import ../rules/valley
@@ -27,7 +28,14 @@ pub view Scenery(town: Town) {
     } else if tile == valley.home {
       <g transform={doorstep}><buildings.Home/></g>
     } else if town.place_at(tile) is some(place) {
-      <g data-place={place.name} transform={doorstep}><buildings.Building place={place}/></g>
+      is_outgrown = not family.stops(town.year).has(place)
+      <g
+        data-place={place.name}
+        transform={doorstep}
+        opacity={if is_outgrown { 0.55 } else { 1.0 }}
+      >
+        <buildings.Building place={place}/>
+      </g>
     } else if has_cottage(town, @paved, tile) {
       <g transform={center.plus(F64(tile % 5 * 5 - 10), 8.0).translation()}>
         <buildings.Cottage variety={tile % 3}/>

@@ -1,5 +1,7 @@
 import test_tabs { css }
 import ../player { build, click_tile, drag, finish_first_town, open_game, text_of }
+import ../rules/sketch
+import ../rules/town { Town }
 
 with test_tabs
 
@@ -58,4 +60,17 @@ test "only the glowing tiles take a building, and a miss leaves it in hand" {
   tab.click("Move Bakery")
   click_tile(tab, 0, 6)
   expect tab.attribute(css("[data-place=bakery]"), "transform") == "translate(52.0 471.0)"
+}
+
+test "an outgrown school fades, and the hint says when it's in the way" {
+  var town = Town(year: 8)
+  town.build(:village_school, sketch.at(8, 8))
+  tab = player.open_town(town)
+  expect tab.attribute(css("[data-place=village_school]"), "opacity") == "0.55"
+  tab.click("Build Circus")
+  expect tab.has_text(css("#hint"), "There's no room on the island.")
+  tab.click("Remove")
+  click_tile(tab, 8, 8)
+  tab.click("Build Circus")
+  expect tab.count(css(".site")) == 3
 }

@@ -99,7 +99,17 @@ pub fn Town.dig_up(edit self, link: Link) {
   @roads.swap_remove(link)
 }
 
-pub fn Town.has_room(self, place: Place, tile: Tile) -> Bool {
+// The tiles where this building could go now.
+pub fn Town.sites_for(self, place: Place) -> List<Tile> {
+  var tiles = List<Tile>()
+  for tile in 0..hex.tile_count {
+    if place.suits(tile) and @has_room(place, tile) { tiles.push(tile) }
+  }
+
+  tiles
+}
+
+fn Town.has_room(self, place: Place, tile: Tile) -> Bool {
   are_apart(tile, valley.home)
     and @sites.all((other, site) => other == place or are_apart(tile, site))
 }
