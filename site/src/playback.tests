@@ -24,8 +24,8 @@ test "the map shows the route, with the bicycle on it and the children where the
   finish_first_town(tab)
   expect tab.count(css(".route")) == 10
   tab.type("Time", "320")
-  expect tab.count(css("#map .wheel[transform='translate(286.0 225.0)']")) == 1
-  expect tab.attribute(css("#map .rider-juno"), "transform") == "translate(320.0 357.0)"
+  expect tab.count(css("#traffic .wheel[transform='translate(286.0 225.0)']")) == 1
+  expect tab.attribute(css("#traffic .rider-juno"), "transform") == "translate(320.0 357.0)"
 }
 
 test "they set off once the town works, can be paused, and end up home again" {

@@ -1,6 +1,6 @@
 /* The drawing has to fill the element exactly, or the pointer would miss its tile. */
 svg {
-  display: block;
+  grid-area: 1 / 1;
   width: min(100cqw, 100cqh * 1080 / 716);
   overflow: visible;
   border-radius: 12px;
@@ -9,4 +9,5 @@ svg {
   user-select: none;
 }
 
+#traffic { pointer-events: none; will-change: transform; }
 svg:focus:not(:focus-visible) { outline: none; }

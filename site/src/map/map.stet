@@ -68,6 +68,10 @@ pub view ValleyMap() {
     <labels.TroubleMark/>
     <labels.Names town={editor.draft}/>
     <streets.Signs town={editor.draft}/>
+  </svg>
+
+  // The bicycle has a layer of its own, so that the valley isn't painted again for each frame.
+  <svg id="traffic" viewBox="0 0 {layout.width} {layout.height}" aria-hidden="true">
     <traffic.Family/>
   </svg>
   <p id="whereabouts" class="sr-only" aria-live="polite">
