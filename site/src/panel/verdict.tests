@@ -74,3 +74,14 @@ test "an outgrown school fades, and the hint says when it's in the way" {
   tab.click("Build Circus")
   expect tab.count(css(".site")) == 3
 }
+
+test "a family that's stranded is told who is stuck, and where" {
+  spokes = "w w bakery home se se nursery home e e e e e high_school"
+  tab = player.open_town(
+    sketch.town_along(2, "{spokes} home ne nw nw ne village_school nw^ w windmill")
+  )
+  expect text_of(tab, "#verdict p")
+    == "Each stop works alone, but not all in one trip. Theo, Juno, Pip and Papa are left stuck, "
+      + "at 149 kg, and a U-turn takes 110 kg at most. Give them a road onward."
+  expect tab.attribute(css("#trouble"), "transform") == "translate(169.0 148.0)"
+}

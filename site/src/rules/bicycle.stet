@@ -16,7 +16,6 @@ pub fn climb_limit(grade: Grade) -> Int? {
   match grade {
     5..=6 => 230
     7..=8 => 170
-    9..=10 => 130
     else => 90
   }
 }

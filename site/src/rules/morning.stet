@@ -27,6 +27,14 @@ pub fn Morning.new(town: Town) -> Morning {
   }
 
   claim if result.trouble is some(trouble) {
+    plan.is_needed(
+      town,
+      trouble.stop,
+      if trouble.is_stranded { result.end().state.crew } else { crew.everyone },
+    )
+  }
+
+  claim if result.trouble is some(trouble) {
     every points: List<Waypoint> {
       if plan.gets_to(town, points, trouble.stop) {
         trouble.is_stranded and plan.end_of(points).state.crew != result.end().state.crew

@@ -25,7 +25,7 @@ pub spec fn is_quickest_trip(town: Town, points: [Waypoint]) -> Bool {
   }
 }
 
-spec fn is_needed(town: Town, stop: Place, aboard: Crew) -> Bool {
+pub spec fn is_needed(town: Town, stop: Place, aboard: Crew) -> Bool {
   any rider: Rider { aboard.has(rider) and destination(rider, town.year) == stop }
 }
 

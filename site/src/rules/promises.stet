@@ -49,7 +49,6 @@ spec fn bears(grade: Int, kg: Int) -> Bool {
   grade <= 4
     or (grade <= 6 and kg <= 230)
     or (grade <= 8 and kg <= 170)
-    or (grade <= 10 and kg <= 130)
     or (grade <= 12 and kg <= 90)
 }
 
