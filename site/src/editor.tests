@@ -10,6 +10,9 @@ test "a drag lays a street, even over tiles that the pointer skipped" {
   drag(tab, [(3, 6), (6, 6)])
   expect tab.count(css(".surface.street")) == 7 and text_of(tab, "#coins") == "9 coins"
   expect tab.count(css(".surface[d='M 442.0 478.0 L 520.0 478.0']")) == 1
+
+  // It meets the lane at a sharp angle.
+  expect text_of(tab, ".sign.corner") == "190"
 }
 
 test "two clicks lay a street, and two on one tile lay nothing" {

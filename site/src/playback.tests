@@ -23,6 +23,7 @@ test "the map shows the route, with the bicycle on it and the children where the
   tab = open_game()
   finish_first_town(tab)
   expect tab.count(css(".route")) == 10
+  expect tab.count(css(".route[d='M 286.0 478.0 L 325.0 421.0']")) == 1
   tab.type("Time", "320")
   expect tab.count(css("#traffic .wheel[transform='translate(286.0 225.0)']")) == 1
   expect tab.attribute(css("#traffic .rider-juno"), "transform") == "translate(320.0 357.0)"
@@ -43,12 +44,14 @@ test "they set off once the town works, can be paused, and end up home again" {
   expect text_of(tab, "#clock") == "8:00:00" and tab.is_visible("Ride")
 }
 
-test "a ride that can't go on stays where it's stuck" {
+test "a ride that can't go on stays where it's stuck, until it's tried again" {
   tab = open_game()
   tab.set_frame_rate(5)
   tab.click("Ride")
   wait(15s)
   expect text_of(tab, "#clock") == "8:05:20" and tab.is_visible("Ride")
+  tab.click("Ride")
+  expect text_of(tab, "#load") == "253 kg 7 aboard"
 }
 
 test "digging up the road under them sends them home" {

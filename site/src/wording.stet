@@ -59,3 +59,4 @@ pub fn explanation(trouble: Trouble, aboard: Crew, year: Year) -> Text {
 
 expect [0, 570, 3725].map(time_of_day) == ["8:00:00", "8:09:30", "9:02:05"]
 expect names([:pip]) == "Pip" and names([:theo, :bea, :otto]) == "Theo, Bea and Otto"
+expect encouragement(:first, 1).starts_with("Make it by 8:13:00")

@@ -45,7 +45,7 @@ pub Progress is Json
 
 pub fn Progress.new() -> Progress { Progress { town: first_town() } }
 
-// The last year can be finished again and again, to improve its time.
+// The last year can be finished again and again, and its latest time is the one that counts.
 pub fn Progress.finish_year(edit self) {
   spec has_trip = any points: List<ride.Waypoint> { ride.is_trip(old @town, points) }
   claim if has_trip {
