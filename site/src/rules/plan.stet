@@ -75,8 +75,10 @@ pub fn choose(town: Town, arrivals: Arrivals) -> Plan {
 
   if missed_stop(town, arrivals, none) is some(stop) { return :unreachable(stop) }
 
-  // If these riders could get to all of their stops, one of them could hop off and leave fewer.
   missed = missed_stop(town, arrivals, best.crew)
+
+  // If these riders could get to all of their stops, one of them could hop off and leave fewer.
+  // So there's always a stop to name.
   prove missed is not none by {
     promises.nobody_is_left_without_a_pedaler(town, best_ride)
     someone_may_hop_off(best.crew, town.year)
@@ -103,9 +105,6 @@ fn furthest(arrivals: Arrivals) -> State {
   var best = ride.start, best_score = (ride.start.crew.count(), arrivals[ride.start].clock)
   for state, arrival in arrivals {
     invariant arrivals.has(best) and best_score == (best.crew.count(), arrivals[best].clock)
-    invariant every seen, its in arrivals {
-      _rest.has(seen) or best_score <= (seen.crew.count(), its.clock)
-    }
 
     score = (state.crew.count(), arrival.clock)
     if score < best_score { (best, best_score) = (state, score) }

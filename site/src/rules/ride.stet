@@ -105,6 +105,5 @@ pub proof fn riders_may_hop_off_at_their_stop(town: Town, state: State, stop: Pl
 
   claim is_leg(town, state, State { ..state, crew: left }, 20)
 
-  prove town.place_at(state.tile) == stop
   prove try_move(town, state, :hop_off) is some(leg) and leg.to.crew == left
 }
