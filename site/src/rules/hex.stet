@@ -1,4 +1,5 @@
 // The valley's grid of six-sided tiles. Odd rows sit half a tile to the right.
+import ./geometry { degrees_between, leads, touch }
 
 pub const columns = 13
 pub const rows = 10
@@ -21,6 +22,8 @@ pub fn at(x: Int, y: Int) -> Tile? {
 }
 
 pub fn neighbor(tile: Tile, heading: Heading) -> Tile? {
+  claim every next: Tile { (result == next) == leads(tile, heading, next) }
+
   (x, y) = (column(tile), row(tile))
   shift = y % 2
   match heading {
@@ -34,10 +37,19 @@ pub fn neighbor(tile: Tile, heading: Heading) -> Tile? {
 }
 
 pub fn neighbors(tile: Tile) -> List<Tile> {
+  claim every next: Tile { result.has(next) == touch(tile, next) }
+
   Heading.all.filter_map(heading => neighbor(tile, heading))
 }
 
 pub fn corner(before: Heading, after: Heading) -> Corner {
+  claim degrees_between(before, after) == match result {
+    :straight => 0
+    :bend => 60
+    :sharp => 120
+    :u_turn => 180
+  }
+
   match (Int(after) - Int(before)).abs() {
     0 => :straight
     1 | 5 => :bend
@@ -48,9 +60,22 @@ pub fn corner(before: Heading, after: Heading) -> Corner {
 
 // The fewest steps from one tile to another.
 pub fn distance(from: Tile, to: Tile) -> Int {
+  claim result >= 0 and (result == 0) == (from == to) and (result == 1) == touch(from, to)
+
   down = row(to) - row(from)
   across = (column(to) - row(to) / 2) - (column(from) - row(from) / 2)
   (across.abs() + down.abs() + (across + down).abs()) / 2
+}
+
+// No step gains more than one on the distance, and some step does gain one. So it is the fewest.
+pub proof fn distance_counts_steps(from: Tile, to: Tile) {
+  claim every next: Tile {
+    if touch(from, next) { distance(next, to) >= distance(from, to) - 1 }
+  }
+
+  claim from == to or any heading: Heading {
+    neighbor(from, heading) is some(next) and distance(next, to) == distance(from, to) - 1
+  }
 }
 
 // The tiles after `from` on a shortest way to `to`.
