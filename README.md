@@ -33,8 +33,11 @@ weigh 253 kg in the first year, and 365 kg in the last.
 | round a U-turn | 110 kg |
 | up 12% | 90 kg |
 
-A ramp halves a slope. Children pedal from the age of 12, and the bicycle is quicker when there's
-less weight for each pedaler.
+A ramp halves a slope, and children pedal from the age of 12.
+
+A piece of road takes 25 seconds downhill. Otherwise, with `w` kg for each pedaler on a slope of `g`
+percent, it takes `25 + w / 4 + w * g / 16`, where every division rounds down. A bend adds 3
+seconds, a sharp corner 12 and a U-turn 30. A stop takes 20.
 
 Where the brief is silent, this is what was decided:
 

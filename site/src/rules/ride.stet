@@ -1,9 +1,11 @@
-// The rules of a morning's ride. The search is proved against these.
+// The moves of a morning's ride. They're proved against the rulebook, and so is the search.
 import ./bicycle { Grade }
 import ./crew { Crew, everyone }
+import ./family
 import ./hex { Corner, Heading, Tile }
 import ./places { Place }
 import ./roads { Link }
+import ./rulebook { may_pedal, may_stop }
 import ./town { Town }
 import ./valley
 
@@ -12,6 +14,9 @@ pub data State { tile: Tile, heading: Heading?, crew: Crew }
 
 // They can set off from home in any direction.
 pub const start = State { tile: valley.home, heading: none, crew: everyone }
+
+claim start.tile == valley.home and start.heading is none
+claim every rider: family.Rider { start.crew.has(rider) }
 
 type Move = pedal(Heading) | hop_off
 
@@ -53,6 +58,10 @@ fn try_move(town: Town, state: State, move: Move) -> Leg? {
 }
 
 fn pedal(town: Town, state: State, heading: Heading) -> Leg? {
+  claim every leg: Leg {
+    (result == leg) == (leg.to.heading == heading and may_pedal(town, state, leg.to, leg.seconds))
+  }
+
   next = try hex.neighbor(state.tile, heading)
   grade = try town.grade(state.tile, next)
   corner = state.corner_toward(heading)
@@ -67,6 +76,10 @@ fn pedal(town: Town, state: State, heading: Heading) -> Leg? {
 }
 
 fn hop_off(town: Town, state: State) -> Leg? {
+  claim every leg: Leg {
+    (result == leg) == may_stop(town, state, leg.to, leg.seconds)
+  }
+
   place = try town.place_at(state.tile)
   left = state.crew.after_stop(place, town.year)
   if left == state.crew { return none }
@@ -80,9 +93,7 @@ pub spec fn is_leg(town: Town, from: State, to: State, seconds: Int) -> Bool {
 
   claim if result { 0 < seconds < 1000 }
 
-  any move: Move {
-    try_move(town, from, move) is some(leg) and leg.to == to and leg.seconds == seconds
-  }
+  may_pedal(town, from, to, seconds) or may_stop(town, from, to, seconds)
 }
 
 // A ride leaves home with everyone aboard, and makes only moves that the rules allow.
@@ -104,6 +115,4 @@ pub proof fn riders_may_hop_off_at_their_stop(town: Town, state: State, stop: Pl
   require left.is_empty() or left.pedalers(town.year) > 0
 
   claim is_leg(town, state, State { ..state, crew: left }, 20)
-
-  prove try_move(town, state, :hop_off) is some(leg) and leg.to.crew == left
 }

@@ -1,4 +1,3 @@
-import ./family
 import ./sketch { at, lay }
 
 fn without(stops: [Place], year: family.Year = 1) -> Crew {
