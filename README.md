@@ -39,6 +39,11 @@ A piece of road takes 25 seconds downhill. Otherwise, with `w` kg for each pedal
 percent, it takes `25 + w / 4 + w * g / 16`, where every division rounds down. A bend adds 3
 seconds, a sharp corner 12 and a U-turn 30. A stop takes 20.
 
+A piece of road joins two tiles that touch, and never enters woods or wheat. A street, for 1 coin,
+climbs up to three terraces, and a ramp, for 3, climbs two to six. A piece that touches water has to
+be a bridge, for 3, which climbs as a street does. A building needs land that suits it, and can't
+stand on or beside home or another building.
+
 Where the brief is silent, this is what was decided:
 
 - They may ride past a stop and come back. When they do stop, everyone who's bound for it hops off.

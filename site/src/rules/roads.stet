@@ -1,6 +1,7 @@
 // Streets, ramps and bridges: where each can be built, and how steep it is there.
 import json { Json }
 import ./bicycle { gentle_grade, steepest_grade }
+import ./geometry
 import ./hex { Tile }
 import ./valley
 
@@ -47,10 +48,22 @@ pub table Misfit | reason: Str {
   not_needed     | "A plain street will do here."
 }
 
+// README.md's rule for where each kind of road may go.
+spec fn Road.fits(self, one: Tile, other: Tile) -> Bool {
+  covers = [valley.cover(one), valley.cover(other)]
+  terraces = (valley.height(one) - valley.height(other)).abs()
+  geometry.touch(one, other) and not covers.has(:woods) and not covers.has(:wheat) and match self {
+    :street => not covers.has(:water) and terraces <= 3
+    :ramp => not covers.has(:water) and 2 <= terraces <= 6
+    :bridge => covers.has(:water) and terraces <= 3
+  }
+}
+
 // Why this kind of road can't be built here, or none if it can.
 pub fn Road.misfit(self, link: Link) -> Misfit? {
   claim if result is none { @steepness(link) <= steepest_grade }
   claim if result is none { link.enters(:water) == (self == :bridge) }
+  claim (result is none) == @fits(link.first, link.second)
 
   if hex.distance(link.first, link.second) != 1 { return :too_long }
   if link.enters(:woods) { return :woods }

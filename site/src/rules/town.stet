@@ -2,6 +2,7 @@
 import json { Json }
 import ./bicycle { Grade }
 import ./family { Year, last_year }
+import ./geometry
 import ./hex { Tile }
 import ./places { Place }
 import ./roads { Link, Misfit, Road }
@@ -44,7 +45,7 @@ fn are_apart(one: Tile, other: Tile) -> Bool { hex.distance(one, other) >= 2 }
 pub fn Town.new(year: Year = 1) -> Town { Town { year } }
 
 pub fn Town.coins(self) -> Int {
-  claim result >= 0
+  claim result >= 0 and result + @roads.values().sum(price) == budget(@year)
 
   budget(@year) - @roads.values().sum(price)
 }
@@ -82,9 +83,27 @@ pub fn Town.steps_to(self, stop: Place) -> Map<Tile, Int> {
   steps
 }
 
+// The year, the buildings and every other piece of road are as they were.
+pub spec fn differs_only_in_roads(before: Town, after: Town, links: [Link]) -> Bool {
+  after.year == before.year and identical(after.sites, before.sites) and every link: Link {
+    links.has(link) or after.roads.get(link) == before.roads.get(link)
+  }
+}
+
+// The year, the roads and every other building are as they were.
+pub spec fn differs_only_in_site(before: Town, after: Town, place: Place) -> Bool {
+  after.year == before.year and identical(after.roads, before.roads) and every other: Place {
+    other == place or after.sites.get(other) == before.sites.get(other)
+  }
+}
+
 // Builds a piece of road. One that's already there is replaced, and its price is refunded.
 pub fn Town.lay(edit self, link: Link, road: Road) fails Refusal {
+  spec cost = road.price - (old @roads.get(link).map(price) else 0)
+  claim succeeds == (road.misfit(link) is none and cost <= old @coins())
   claim if fails { identical(self, old self) } else { @roads.get(link) == road }
+  claim if succeeds { @coins() == old @coins() - cost }
+  claim differs_only_in_roads(old self, self, [link])
 
   if road.misfit(link) is some(misfit) { fail Refusal.misfit(misfit) }
   refund = @roads.get(link).map(price) else 0
@@ -95,12 +114,24 @@ pub fn Town.lay(edit self, link: Link, road: Road) fails Refusal {
 pub fn Town.dig_up(edit self, link: Link) {
   claim not @roads.has(link)
   claim @coins() == old @coins() + (old @roads.get(link).map(price) else 0)
+  claim differs_only_in_roads(old self, self, [link])
 
   @roads.swap_remove(link)
 }
 
+// The land suits the building, and neither home nor another building is on that tile or beside it.
+pub spec fn Town.may_build(self, place: Place, tile: Tile) -> Bool {
+  place.suits(tile)
+    and not crowds(tile, valley.home)
+    and every other, site in @sites { other == place or not crowds(tile, site) }
+}
+
+spec fn crowds(one: Tile, other: Tile) -> Bool { one == other or geometry.touch(one, other) }
+
 // The tiles where this building could go now.
 pub fn Town.sites_for(self, place: Place) -> List<Tile> {
+  claim every tile: Tile { result.has(tile) == @may_build(place, tile) }
+
   var tiles = List<Tile>()
   for tile in 0..hex.tile_count {
     if place.suits(tile) and @has_room(place, tile) { tiles.push(tile) }
@@ -116,14 +147,20 @@ fn Town.has_room(self, place: Place, tile: Tile) -> Bool {
 
 // Puts up a building, or moves it if it's already standing.
 pub fn Town.build(edit self, place: Place, tile: Tile) fails Refusal {
+  claim succeeds == old @may_build(place, tile)
   claim if fails { identical(self, old self) } else { @sites.get(place) == tile }
+  claim differs_only_in_site(old self, self, place)
 
   if not place.suits(tile) { fail Refusal.unsuitable(place) }
   if not @has_room(place, tile) { fail Refusal.crowded }
   @sites[place] = tile
 }
 
-pub fn Town.demolish(edit self, place: Place) { @sites.swap_remove(place) }
+pub fn Town.demolish(edit self, place: Place) {
+  claim not @sites.has(place) and differs_only_in_site(old self, self, place)
+
+  @sites.swap_remove(place)
+}
 
 pub fn Town.grow_older(edit self) {
   claim @year == min(old @year + 1, last_year)
