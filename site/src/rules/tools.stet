@@ -2,7 +2,7 @@
 import ./hex { Tile }
 import ./places { Place }
 import ./roads { Link, Road }
-import ./town { Refusal, Town }
+import ./town { Refusal, Town, differs_only_in_roads, differs_only_in_site }
 
 pub type Tool = road(Road) | bulldozer | building(Place)
 
@@ -10,6 +10,14 @@ pub type Tool = road(Road) | bulldozer | building(Place)
 pub data Attempt { town: Town, refusal: Refusal? = none }
 
 pub fn apply(town: Town, tool: Tool, path: [Tile]) -> Attempt {
+  claim match (tool, path) {
+    (_, []) => identical(result.town, town) and result.refusal is none
+    (:road(road), _) => is_paved(town, result, road, links_along(path))
+    (:building(place), _) => is_built(town, result, place, path[path.size - 1])
+    (:bulldozer, [tile]) => is_cleared(town, result.town, tile) and result.refusal is none
+    (:bulldozer, _) => is_dug_up(town, result.town, links_along(path)) and result.refusal is none
+  }
+
   last = path.last() else return Attempt { town }
   match tool {
     :road(road) => pave(town, road, path)
@@ -17,6 +25,50 @@ pub fn apply(town: Town, tool: Tool, path: [Tile]) -> Attempt {
     :bulldozer if path.size == 1 => Attempt { town: clear(town, last) }
     :bulldozer => Attempt { town: dig_up(town, links_along(path)) }
   }
+}
+
+// Each piece of the path gets the road that's wanted there. One is left as it was only if no road
+// will do or the coins have run out, and then the player is told.
+spec fn is_paved(before: Town, after: Attempt, chosen: Road, links: [Link]) -> Bool {
+  differs_only_in_roads(before, after.town, links)
+    and every link in links { is_piece_paved(before, after, chosen, link) }
+}
+
+spec fn is_piece_paved(before: Town, after: Attempt, chosen: Road, link: Link) -> Bool {
+  (was, now) = (before.roads.get(link), after.town.roads.get(link))
+  is_refused = now == was and after.refusal is not none
+  road = wanted_road(was, chosen, link) else return is_refused
+  now == road or (is_refused and after.town.coins() + (was?.price else 0) < road.price)
+}
+
+spec fn wanted_road(standing: Road?, chosen: Road, link: Link) -> Road? {
+  if chosen != :street and chosen.misfit(link) is none { return chosen }
+  if standing is none and Road.street.misfit(link) is none { :street } else { standing }
+}
+
+spec fn is_built(before: Town, after: Attempt, place: Place, tile: Tile) -> Bool {
+  if before.may_build(place, tile) {
+    after.refusal is none
+      and after.town.sites.get(place) == tile
+      and differs_only_in_site(before, after.town, place)
+  } else {
+    after.refusal is not none and identical(after.town, before)
+  }
+}
+
+spec fn is_cleared(before: Town, after: Town, tile: Tile) -> Bool {
+  if before.place_at(tile) is some(place) {
+    not after.sites.has(place) and differs_only_in_site(before, after, place)
+  } else {
+    after.year == before.year and identical(after.sites, before.sites) and every link: Link {
+      after.roads.get(link)
+        == if link.first == tile or link.second == tile { none } else { before.roads.get(link) }
+    }
+  }
+}
+
+spec fn is_dug_up(before: Town, after: Town, links: [Link]) -> Bool {
+  differs_only_in_roads(before, after, links) and every link in links { not after.roads.has(link) }
 }
 
 // Continues a path to a tile, filling in any that a quick pointer skipped. Going back a tile takes
@@ -30,14 +82,25 @@ pub fn extend(edit path: List<Tile>, tile: Tile) {
 }
 
 fn links_along(path: [Tile]) -> List<Link> {
+  proved require path.size > 0
+  claim result.size == path.size - 1 and every i, link in result {
+    (link.first, link.second) == (min(path[i], path[i + 1]), max(path[i], path[i + 1]))
+  }
+
   List.filled_by(path.size - 1, i => Link(path[i], path[i + 1]))
 }
 
 // The ramp and the bridge lay plain street where that will do, and a street never replaces
 // anything.
 fn pave(take town: Town, chosen: Road, path: [Tile]) -> Attempt {
+  proved require path.size > 0
+  claim is_paved(old town, result, chosen, links_along(path))
+
   var refusal: Refusal? = none
-  for link in links_along(path) {
+  links = links_along(path)
+  for done, link in links {
+    invariant is_paved(old town, Attempt { town, refusal }, chosen, links[..done])
+
     road = if chosen.misfit(link) == :not_needed { Road.street } else { chosen }
     if road == :street and town.roads.has(link) { continue }
     town.lay(link, road) catch why { refusal = refusal else why }
@@ -63,6 +126,8 @@ fn clear(take town: Town, tile: Tile) -> Town {
 }
 
 fn dig_up(take town: Town, links: [Link]) -> Town {
+  claim is_dug_up(old town, result, links)
+
   for link in links { town.dig_up(link) }
   town
 }
