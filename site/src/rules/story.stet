@@ -3,6 +3,7 @@ import json { Json }
 import ./family { Year, last_year }
 import ./hex { Tile }
 import ./morning { Morning }
+import ./plan
 import ./ride
 import ./roads { Link }
 import ./town { Town }
@@ -34,6 +35,10 @@ pub fn chapter(year: Year) -> Chapter { Chapter.all[year - 1] }
 
 // Any trip at all earns one star.
 pub fn Chapter.stars(self, seconds: Int) -> Int {
+  claim 1 <= result <= 3
+  claim (result == 3) == (seconds <= @three_star_minutes * 60)
+  claim (result >= 2) == (seconds <= @two_star_minutes * 60)
+
   if seconds <= Int(@three_star_minutes) * 60 { return 3 }
   if seconds <= Int(@two_star_minutes) * 60 { 2 } else { 1 }
 }
@@ -53,6 +58,21 @@ pub fn Progress.finish_year(edit self) {
   } else {
     identical(self, old self)
   }
+
+  // The album gets the quickest trip's time, whatever it held for this year.
+  claim if has_trip {
+    any points: List<ride.Waypoint> {
+      plan.is_quickest_trip(old @town, points)
+        and @times.get(old @town.year) is some(seconds)
+        and seconds == plan.end_of(points).clock
+    }
+  }
+
+  claim every year: Year {
+    year == old @town.year or @times.get(year) == old @times.get(year)
+  }
+
+  claim identical(@town.roads, old @town.roads) and identical(@town.sites, old @town.sites)
 
   morning = Morning(@town)
   if morning.trouble is not none { return }

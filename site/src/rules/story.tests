@@ -16,3 +16,19 @@ test "a year can't be finished without a trip" {
   progress.finish_year()
   expect progress == Progress()
 }
+
+test "when the last year is finished again, the latest time counts, slower or quicker" {
+  (directions, seconds) = fine_town(last_year)
+  var progress = Progress { town: town_along(last_year, directions) }
+  progress.times[7] = 999
+  progress.times[8] = each(600, 2000)
+  progress.finish_year()
+  expect progress.town.year == 8 and progress.times.values() == [999, u32(seconds)]
+}
+
+test "each year has its own coins and targets" {
+  years: List<Year> = [1, 2, 3, 4, 5, 6, 7, 8]
+  expect years.map(year => Town(year: year).coins()) == [16, 28, 33, 38, 45, 55, 62, 70]
+  expect years.map(year => chapter(year).three_star_minutes) == [10, 14, 13, 15, 14, 17, 19, 20]
+  expect years.map(year => chapter(year).two_star_minutes) == [13, 18, 18, 21, 21, 25, 28, 32]
+}
