@@ -61,3 +61,7 @@ pub fn Crew.after_stop(self, place: Place, year: Year) -> Crew {
 }
 
 claim every rider: Rider { everyone.has(rider) }
+
+pub proof fn a_crew_is_just_its_riders(one: Crew, other: Crew) {
+  claim one == other or any rider: Rider { one.has(rider) != other.has(rider) }
+}

@@ -1,6 +1,7 @@
 // What the page tells of a morning: the ride, its stops, and what went wrong if it isn't a trip.
 import ./bicycle { Grade }
 import ./crew { Crew }
+import ./family { Rider, destination }
 import ./hex { Corner, Heading, Tile }
 import ./places { Place }
 import ./plan
@@ -42,6 +43,14 @@ pub fn Morning.new(town: Town) -> Morning {
     }
   }
 
+  claim if result.trouble is some(trouble) and trouble.is_stranded {
+    plan.has_a_ride_to_each_stop(town) and plan.is_fewest_left(town, result.end().state.crew)
+  }
+
+  claim if result.trouble is some(trouble) {
+    (trouble.cause == :unbuilt) == not town.sites.has(trouble.stop)
+  }
+
   arrivals = search.explore(town)
   match plan.choose(town, arrivals) {
     :trip(points) => Morning { ride: points, trouble: none }
@@ -52,11 +61,46 @@ pub fn Morning.new(town: Town) -> Morning {
 
 pub fn Morning.end(self) -> Waypoint { @ride[@ride.size - 1] }
 
+// It lists each rider's own stop at the moment when they hop off, in order, and nothing else.
+spec fn is_timetable(town: Town, points: [Waypoint], drops: [DropOff]) -> Bool {
+  (every i in 1..points.size {
+    every rider: Rider {
+      if hops_off(rider, points[i - 1], points[i]) {
+        drops.has(drop_off_for(town, rider, points[i]))
+      }
+    }
+  })
+    and (every drop in drops {
+      any i in 1..points.size {
+        any rider: Rider {
+          hops_off(rider, points[i - 1], points[i]) and drop == drop_off_for(town, rider, points[i])
+        }
+      }
+    })
+    and every i in 1..drops.size { drops[i - 1].clock < drops[i].clock }
+}
+
+spec fn hops_off(rider: Rider, before: Waypoint, after: Waypoint) -> Bool {
+  before.state.crew.has(rider) and not after.state.crew.has(rider)
+}
+
+spec fn drop_off_for(town: Town, rider: Rider, point: Waypoint) -> DropOff {
+  DropOff { place: destination(rider, town.year), clock: point.clock }
+}
+
 pub fn Morning.drop_offs(self, town: Town) -> List<DropOff> {
+  claim if ride.is_ride(town, @ride) { is_timetable(town, @ride, result) }
+
   var found = List<DropOff>()
   for i in 1..@ride.size {
+    invariant if ride.is_ride(town, @ride) {
+      is_timetable(town, @ride[..i], found)
+        and every drop in found { drop.clock <= @ride[i - 1].clock }
+    }
+
     if @ride[i].state.crew == @ride[i - 1].state.crew { continue }
     place = town.place_at(@ride[i].state.tile) else panic("riders hop off only at a building")
+    proof crew.a_crew_is_just_its_riders(@ride[i - 1].state.crew, @ride[i].state.crew)
     found.push(DropOff { place, clock: @ride[i].clock })
   }
 
@@ -71,6 +115,7 @@ fn try_for(town: Town, arrivals: Arrivals, stop: Place, aboard: Crew?) -> Mornin
   claim result.trouble is some(trouble)
     and trouble.stop == stop
     and trouble.is_stranded == (aboard is not none)
+    and (trouble.cause == :unbuilt) == not town.sites.has(stop)
 
   steps = town.steps_to(stop)
   candidates = arrivals.keys().filter(state => aboard is none or aboard == state.crew)

@@ -33,6 +33,24 @@ pub spec fn gets_to(town: Town, points: [Waypoint], stop: Place) -> Bool {
   is_ride(town, points) and town.sites.get(stop) == end_of(points).state.tile
 }
 
+// Unlike a List, this has no limit on its length.
+spec data Route { points: List<Waypoint> }
+
+spec fn has_a_ride_to(town: Town, stop: Place) -> Bool {
+  any route: Route { gets_to(town, route.points, stop) }
+}
+
+// Some ride gets to each of the family's stops, though it may be a different ride for each.
+pub spec fn has_a_ride_to_each_stop(town: Town) -> Bool {
+  every rider: Rider { has_a_ride_to(town, destination(rider, town.year)) }
+}
+
+pub spec fn is_fewest_left(town: Town, left: Crew) -> Bool {
+  every points: List<Waypoint> {
+    if is_ride(town, points) { end_of(points).state.crew.count() >= left.count() }
+  }
+}
+
 pub fn choose(town: Town, arrivals: Arrivals) -> Plan {
   proved require is_explored(town, arrivals)
   claim if result is :trip(points) { is_quickest_trip(town, points) }
@@ -56,9 +74,7 @@ pub fn choose(town: Town, arrivals: Arrivals) -> Plan {
   }
 
   claim if result is :stranded(_, left) {
-    every points: List<Waypoint> {
-      if is_ride(town, points) { end_of(points).state.crew.count() >= left.count() }
-    }
+    is_fewest_left(town, left) and has_a_ride_to_each_stop(town)
   }
 
   prove every points: List<Waypoint> {
@@ -74,6 +90,10 @@ pub fn choose(town: Town, arrivals: Arrivals) -> Plan {
   if best.crew.is_empty() { return :trip(best_ride) }
 
   if missed_stop(town, arrivals, none) is some(stop) { return :unreachable(stop) }
+
+  prove every rider: Rider { has_a_ride_to(town, destination(rider, town.year)) } by {
+    a_reached_stop_has_a_ride(town, arrivals, destination(rider, town.year))
+  }
 
   missed = missed_stop(town, arrivals, best.crew)
 

@@ -29,3 +29,26 @@ proof fn the_fewest_never_get_there(town: Town, arrivals: Arrivals, fewest: Crew
     ride.riders_may_hop_off_at_their_stop(town, state, stop)
   }
 }
+
+proof fn a_reached_stop_has_a_ride(town: Town, arrivals: Arrivals, stop: Place) {
+  require is_explored(town, arrivals) and is_reached(town, arrivals, stop, none)
+  claim has_a_ride_to(town, stop)
+
+  prove every state, _ in arrivals {
+    if town.sites.get(stop) == state.tile {
+      gets_to(town, way_to(town, arrivals, state).points, stop)
+    }
+  }
+}
+
+// This is search.ride_to for proofs, where memory can't run out.
+spec fn way_to(town: Town, arrivals: Arrivals, state: State) -> Route {
+  require is_explored(town, arrivals) and arrivals.has(state)
+  claim is_ride(town, result.points)
+  claim end_of(result.points) == Waypoint { state, clock: arrivals[state].clock }
+  decreases arrivals[state].clock
+
+  here = Waypoint { state, clock: arrivals[state].clock }
+  if state == ride.start { return Route { points: [here] } }
+  Route { points: way_to(town, arrivals, arrivals[state].from).points + [here] }
+}
