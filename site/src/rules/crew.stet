@@ -65,3 +65,5 @@ claim every rider: Rider { everyone.has(rider) }
 pub proof fn a_crew_is_just_its_riders(one: Crew, other: Crew) {
   claim one == other or any rider: Rider { one.has(rider) != other.has(rider) }
 }
+
+pub spec fn Crew.number(self) -> Int { @seats }

@@ -2,6 +2,8 @@
 import ./ride { State, Waypoint, is_leg, is_ride, start }
 import ./town { Town }
 
+part proofs/search
+
 // The earliest known time at a state, the state just before it, and how long that last move took.
 pub data Arrival { clock: Int, from: State, seconds: Int }
 
@@ -41,19 +43,28 @@ pub spec fn is_explored(town: Town, arrivals: Arrivals) -> Bool {
 // improved in the last one.
 pub fn explore(town: Town) -> Arrivals {
   claim is_explored(town, result)
+  claim terminates
+  claim never panics
 
   var arrivals = Arrivals(), waiting = Set<State>()
   arrivals[start] = Arrival { clock: 0, from: start, seconds: 0 }
   waiting.add(start)
   while not waiting.is_empty() {
-    invariant is_sound(town, arrivals)
+    invariant is_sound(town, arrivals) and is_in_bounds(arrivals)
+    invariant every state in waiting { arrivals.has(state) }
     invariant every state, arrival in arrivals {
       waiting.has(state) or is_settled(town, arrivals, state, arrival.clock)
     }
 
+    decreases (state_count - arrivals.size, total_clock(arrivals), waiting.size)
+
+    spec before = arrivals
     var improved = Set<State>()
     for from in waiting {
-      invariant is_sound(town, arrivals)
+      invariant is_sound(town, arrivals) and is_in_bounds(arrivals)
+      invariant every state in waiting { arrivals.has(state) }
+      invariant every state in improved { arrivals.has(state) }
+      invariant has_progressed(before, arrivals, improved.size > 0)
       invariant every state, arrival in arrivals {
         _rest.has(state) or improved.has(state) or is_settled(town, arrivals, state, arrival.clock)
       }
@@ -74,7 +85,10 @@ spec fn has_improved(before: Arrivals, after: Arrivals, improved: Set<State>) ->
 }
 
 fn follow_moves(town: Town, from: State, edit arrivals: Arrivals, edit improved: Set<State>) {
-  proved require is_sound(town, arrivals)
+  proved require is_sound(town, arrivals) and is_in_bounds(arrivals) and arrivals.has(from)
+  proved require every state in improved { arrivals.has(state) }
+  claim is_in_bounds(arrivals) and every state in improved { arrivals.has(state) }
+  claim has_progressed(old arrivals, arrivals, improved.size > old improved.size)
   claim is_sound(town, arrivals) and has_improved(old arrivals, arrivals, improved)
   claim every state in old improved { improved.has(state) }
   claim (old arrivals).get(from) is some(arrival)
@@ -85,6 +99,8 @@ fn follow_moves(town: Town, from: State, edit arrivals: Arrivals, edit improved:
   for done, leg in legs {
     invariant is_sound(town, arrivals) and has_improved(old arrivals, arrivals, improved)
     invariant every state in old improved { improved.has(state) }
+    invariant is_in_bounds(arrivals) and every state in improved { arrivals.has(state) }
+    invariant has_progressed(old arrivals, arrivals, improved.size > old improved.size)
     invariant every i in 0..done {
       arrives_by(arrivals, legs[i].to, departure + legs[i].seconds)
     }
@@ -93,6 +109,7 @@ fn follow_moves(town: Town, from: State, edit arrivals: Arrivals, edit improved:
     if arrivals.get(leg.to) is some(known) and known.clock <= clock { continue }
     arrivals[leg.to] = Arrival { clock, from, seconds: leg.seconds }
     improved.add(leg.to)
+    proof there_are_only_so_many_states(arrivals)
   }
 }
 
