@@ -8,6 +8,8 @@ import ./places { Place }
 import ./roads { Link, Misfit, Road }
 import ./valley
 
+part proofs/town
+
 pub type Refusal = misfit(Misfit) | too_dear | unsuitable(Place) | crowded
 
 // All the coins that the town has been given by this year.
@@ -66,17 +68,56 @@ pub fn Town.place_at(self, tile: Tile) -> Place? {
   none
 }
 
+pub spec fn Town.joins(self, one: Tile, other: Tile) -> Bool {
+  geometry.touch(one, other) and @roads.has(Link(one, other))
+}
+
+// The map has just the tiles that roads join to the stop, and from each a road leads nearer.
+pub spec fn Town.is_signposted(self, stop: Place, steps: Map<Tile, Int>) -> Bool {
+  (if @sites.get(stop) is some(site) { steps.has(site) }) and every tile, count in steps {
+    count < hex.tile_count and @leads_nearer(stop, steps, tile) and @is_spread(steps, tile)
+  }
+}
+
+spec fn Town.leads_nearer(self, stop: Place, steps: Map<Tile, Int>, tile: Tile) -> Bool {
+  count = steps.get(tile) else return false
+  count >= 0
+    and (@sites.get(stop) == tile or any next: Tile {
+      @joins(tile, next) and steps.get(next) is some(fewer) and fewer < count
+    })
+}
+
+spec fn Town.is_spread(self, steps: Map<Tile, Int>, tile: Tile) -> Bool {
+  every next: Tile {
+    if @joins(tile, next) { steps.has(next) }
+  }
+}
+
 // How many pieces of road there are from each tile to the stop, whatever their slopes and corners.
 pub fn Town.steps_to(self, stop: Place) -> Map<Tile, Int> {
+  claim @is_signposted(stop, result)
+  claim terminates
+  claim never panics
+
   site = @sites.get(stop) else return Map()
   var steps = Map<Tile, Int>(), queue = Deque<Tile>()
   steps[site] = 0
   queue.push_back(site)
   while queue.pop_front() is some(tile) {
-    for next in hex.neighbors(tile) {
+    invariant steps.has(site) and @is_spreading(stop, steps, queue, none)
+    decreases hex.tile_count - steps.size + queue.size
+
+    spec finished = steps.size - queue.size
+    around = hex.neighbors(tile)
+    for done, next in around {
+      invariant steps.has(site) and steps.has(tile) and @is_spreading(stop, steps, queue, tile)
+      invariant steps.size - queue.size == finished
+      invariant every seen in around[..done] { steps.has(seen) or not @joins(tile, seen) }
+
       if steps.has(next) or @grade(tile, next) is none { continue }
       steps[next] = steps[tile] + 1
       queue.push_back(next)
+      proof there_are_only_so_many_tiles(steps)
     }
   }
 
