@@ -9,6 +9,8 @@ import ./ride { State, Waypoint }
 import ./search { Arrivals }
 import ./town { Town }
 
+part proofs/morning
+
 pub type Cause = unbuilt | no_road | hill(top: Tile, grade: Grade) | corner(Corner)
 
 // `is_stranded` means that some other ride gets to the stop, but not one that drops as many riders.
@@ -19,6 +21,28 @@ pub data Morning { ride: List<Waypoint>, trouble: Trouble? } where ride.size > 0
 
 // The clock is read once the riders have hopped off.
 pub data DropOff { key place: Place, clock: Int }
+
+// What's blamed is really there, where the ride halts, and is too much for those aboard.
+spec fn is_in_the_way(town: Town, halt: State, stop: Place, cause: Cause) -> Bool {
+  site = town.sites.get(stop) else return cause == :unbuilt
+  match cause {
+    :unbuilt => false
+    :no_road => every tiles: List<Tile> { not is_road(town, tiles, site, halt.tile) }
+    :hill(top, grade) =>
+      town.grade(halt.tile, top) == grade and not bicycle.can_climb(halt.crew, town.year, grade)
+    :corner(corner) => not bicycle.can_turn(halt.crew, town.year, corner) and any heading: Heading {
+      halt.corner_toward(heading) == corner
+        and hex.neighbor(halt.tile, heading) is some(next)
+        and town.joins(halt.tile, next)
+    }
+  }
+}
+
+spec fn is_road(town: Town, tiles: [Tile], from: Tile, to: Tile) -> Bool {
+  tiles.first() == from
+    and tiles.last() == to
+    and every i in 1..tiles.size { town.joins(tiles[i - 1], tiles[i]) }
+}
 
 pub fn Morning.new(town: Town) -> Morning {
   claim ride.is_ride(town, result.ride)
@@ -48,8 +72,11 @@ pub fn Morning.new(town: Town) -> Morning {
   }
 
   claim if result.trouble is some(trouble) {
-    (trouble.cause == :unbuilt) == not town.sites.has(trouble.stop)
+    is_in_the_way(town, result.end().state, trouble.stop, trouble.cause)
   }
+
+  claim terminates
+  claim never panics except ["deep recursion"]
 
   arrivals = search.explore(town)
   match plan.choose(town, arrivals) {
@@ -111,11 +138,15 @@ pub fn Morning.drop_offs(self, town: Town) -> List<DropOff> {
 fn try_for(town: Town, arrivals: Arrivals, stop: Place, aboard: Crew?) -> Morning {
   proved require search.is_explored(town, arrivals)
   proved require any state, _ in arrivals { aboard is none or aboard == state.crew }
+  proved require every state, _ in arrivals {
+    if aboard is none or aboard == state.crew { is_short_of(town, state, stop) }
+  }
+
   claim ride.is_ride(town, result.ride) and (aboard is none or aboard == result.end().state.crew)
   claim result.trouble is some(trouble)
     and trouble.stop == stop
     and trouble.is_stranded == (aboard is not none)
-    and (trouble.cause == :unbuilt) == not town.sites.has(stop)
+    and is_in_the_way(town, result.end().state, stop, trouble.cause)
 
   steps = town.steps_to(stop)
   candidates = arrivals.keys().filter(state => aboard is none or aboard == state.crew)
@@ -123,7 +154,8 @@ fn try_for(town: Town, arrivals: Arrivals, stop: Place, aboard: Crew?) -> Mornin
     (steps.get(state.tile) else hex.tile_count, state.crew.kg(town.year), arrivals[state].clock)
   }) else panic("some ride has this crew")
 
-  cause = if town.sites.has(stop) { obstacle(town, nearest, steps) } else { Cause.unbuilt }
+  proof the_nearest_get_no_nearer(town, arrivals, nearest, steps)
+  cause = if town.sites.has(stop) { obstacle(town, nearest, stop, steps) } else { Cause.unbuilt }
   Morning {
     ride: search.ride_to(town, arrivals, nearest),
     trouble: Trouble { stop, cause, is_stranded: aboard is not none },
@@ -131,7 +163,20 @@ fn try_for(town: Town, arrivals: Arrivals, stop: Place, aboard: Crew?) -> Mornin
 }
 
 // They can get no nearer than this state, so the next piece of road is too steep or too sharp.
-fn obstacle(town: Town, state: State, steps: Map<Tile, Int>) -> Cause {
+fn obstacle(town: Town, state: State, stop: Place, steps: Map<Tile, Int>) -> Cause {
+  proved require town.sites.has(stop) and town.is_signposted(stop, steps)
+  proved require is_short_of(town, state, stop) and gets_no_nearer(town, state, steps)
+  claim is_in_the_way(town, state, stop, result)
+  claim never panics
+
+  prove every tiles: List<Tile> {
+    if town.sites.get(stop) is some(site) and is_road(town, tiles, site, state.tile) {
+      steps.has(state.tile)
+    }
+  } by {
+    roads_lead_to_counted_tiles(town, stop, steps, tiles, tiles.size - 1)
+  }
+
   steps_left = steps.get(state.tile) else return :no_road
   for heading in Heading.all {
     next = hex.neighbor(state.tile, heading) else continue

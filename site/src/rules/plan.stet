@@ -77,6 +77,14 @@ pub fn choose(town: Town, arrivals: Arrivals) -> Plan {
     is_fewest_left(town, left) and has_a_ride_to_each_stop(town)
   }
 
+  // The same, in terms of the search, for finding what's in the way.
+  claim if result is not :trip(_) {
+    every state, _ in arrivals { state.crew.pedalers(town.year) > 0 }
+  }
+
+  claim if result is :unreachable(stop) { not is_reached(town, arrivals, stop, none) }
+  claim if result is :stranded(stop, left) { not is_reached(town, arrivals, stop, left) }
+
   prove every points: List<Waypoint> {
     if is_ride(town, points) {
       search.arrives_by(arrivals, end_of(points).state, end_of(points).clock)

@@ -116,3 +116,20 @@ pub proof fn riders_may_hop_off_at_their_stop(town: Town, state: State, stop: Pl
 
   claim is_leg(town, state, State { ..state, crew: left }, 20)
 }
+
+pub spec fn is_open(town: Town, state: State, heading: Heading, next: Tile) -> Bool {
+  hex.neighbor(state.tile, heading) == next
+    and town.grade(state.tile, next) is some(grade)
+    and bicycle.can_climb(state.crew, town.year, grade)
+    and bicycle.can_turn(state.crew, town.year, state.corner_toward(heading))
+}
+
+pub proof fn riders_may_take_an_open_road(town: Town, state: State, heading: Heading, next: Tile) {
+  require is_open(town, state, heading, next) and state.crew.pedalers(town.year) > 0
+  claim any seconds: Int {
+    is_leg(town, state, State { tile: next, heading, crew: state.crew }, seconds)
+  }
+
+  prove pedal(town, state, heading) is some(leg)
+    and is_leg(town, state, State { tile: next, heading, crew: state.crew }, leg.seconds)
+}
