@@ -1,5 +1,8 @@
 import test_tabs { css }
 import ../player { build, click_tile, drag, finish_first_town, open_game, text_of }
+import ../rules/family { Year }
+import ../rules/hex
+import ../rules/model
 import ../rules/sketch
 import ../rules/town { Town }
 
@@ -84,4 +87,39 @@ test "a family that's stranded is told who is stuck, and where" {
     == "Each stop works alone, but not all in one trip. Theo, Juno, Pip and Papa are left stuck, "
       + "at 149 kg, and a U-turn takes 110 kg at most. Give them a road onward."
   expect tab.attribute(css("#trouble"), "transform") == "translate(169.0 148.0)"
+}
+
+// The first of this year's drawn towns that has a trip, and a different time from the fine town.
+fn new_town_with_a_trip(year: Year) -> (Town, Int) {
+  for seed in 0..100 {
+    town = sketch.drawn_town(year, u32(seed))
+    seconds = model.quickest(town) else continue
+    if seconds != sketch.fine_town(year).1 { return (town, seconds) }
+  }
+
+  panic("some drawn town has a trip")
+}
+
+test "a town that's drawn on the page shows the model's time, and the album keeps it" {
+  set_time_limit(120s)
+  year: Year = each(2, 8)
+  (town, seconds) = new_town_with_a_trip(year)
+  tab = player.open_town(Town(year: year))
+  for link, road in town.roads {
+    tab.click(match road {
+      :street => "Street"
+      :ramp => "Ramp"
+      :bridge => "Bridge"
+    })
+
+    drag(tab, [link.first, link.second].map(tile => (hex.column(tile), hex.row(tile))))
+  }
+
+  for place, tile in town.sites { build(tab, place.title, hex.column(tile), hex.row(tile)) }
+
+  time = "8:{(seconds / 60).zero_pad(2)}:{(seconds % 60).zero_pad(2)}"
+  expect text_of(tab, "#verdict h3") == "Everyone is there by {time}"
+  tab.click(if year == 8 { "Finish the album" } else { "On to year {year + 1}" })
+  if year < 8 { tab.click("Album") }
+  expect text_of(tab, ".result").starts_with("{time} ")
 }

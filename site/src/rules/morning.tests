@@ -1,6 +1,8 @@
 import ./family { Year }
-import ./sketch { at, fine_town, town_along }
+import ./model
+import ./sketch { at, drawn_town, fine_town, town_along }
 import ./tools { Tool }
+import ./valley
 
 test "trouble says whether the stop is missing, or only its street" {
   var town = town_along(1, "nw nw bakery e e nursery ne ne village_school")
@@ -56,5 +58,82 @@ fn expect_a_real_obstacle(town: Town) {
     :hill(top, grade) =>
       town.grade(halt.tile, top) == grade and not bicycle.can_climb(halt.crew, town.year, grade)
     :corner(corner) => not bicycle.can_turn(halt.crew, town.year, corner)
+  }
+}
+
+test "the model agrees with the times of the three-star towns" {
+  year: Year = each(1..=family.last_year)
+  (directions, seconds) = fine_town(year)
+  expect model.quickest(town_along(year, directions)) == seconds
+}
+
+test "a drawn town's morning is the model's" (year: Year, seed: u32) {
+  _ = compare_with_model(drawn_town(year, seed))
+}
+
+test "so are the mornings of towns that end in every way" {
+  var endings = Map<Text, Int>()
+  for seed in 0..400 {
+    endings.get_or_insert(compare_with_model(drawn_town(seed % 8 + 1, u32(seed))), 0) += 1
+  }
+
+  expect endings.keys().sorted() == ["corner", "hill", "no_road", "stranded", "trip", "unbuilt"]
+}
+
+test "so is the morning of a town that spends every coin on a tangle of streets" {
+  year: Year = each(4..=family.last_year)
+  var town = town_along(year, fine_town(year).0)
+  for tile in valley.home - 26..hex.tile_count {
+    for next in hex.neighbors(tile) { town = tools.apply(town, :road(:street), [tile, next]).town }
+  }
+
+  expect town.coins() == 0 and compare_with_model(town) == "trip"
+}
+
+// Returns how the morning ended.
+fn compare_with_model(town: Town) -> Text {
+  morning = Morning(town)
+  trouble = morning.trouble else {
+    expect model.quickest(town) == morning.end().clock
+    expect morning.drop_offs(town).map(drop => Int(drop.place)).sorted()
+      == family.stops(town.year).map(place => Int(place))
+    return "trip"
+  }
+
+  expect model.quickest(town) is none
+  (spots, halt) = (model.times(town).keys(), morning.end().state)
+  missed = model.passengers(town.year)
+    .map(it => it.stop)
+    .filter(stop => { not spots.any(spot => town.sites.get(stop) == spot.tile) })
+
+  expect trouble.is_stranded == missed.is_empty()
+  if trouble.is_stranded {
+    expect halt.crew.count() == spots.map(spot => spot.aboard.size).min()
+    return "stranded"
+  }
+
+  // A stop that isn't built is named before one that has no road, and that before any other.
+  expect missed.has(trouble.stop)
+  if missed.any(stop => not town.sites.has(stop)) {
+    expect trouble.cause == :unbuilt
+    return "unbuilt"
+  }
+
+  if missed.any(stop => not model.pieces_from(town, stop).has(ride.start.tile)) {
+    expect trouble.cause == :no_road
+    return "no_road"
+  }
+
+  // They halt as near as anyone gets, with the lightest load that gets so near.
+  pieces = model.pieces_from(town, trouble.stop)
+  expect (pieces[halt.tile], halt.crew.kg(town.year))
+    == spots.map(spot => (pieces[spot.tile], spot.kg())).min()
+  match trouble.cause {
+    :hill(top, _) => {
+      expect pieces[top] == pieces[halt.tile] - 1
+      "hill"
+    }
+    :corner(_) => "corner"
+    else => panic("the stop is built, and has a road")
   }
 }

@@ -1,8 +1,10 @@
 // Helpers that build towns for the other tests. A tile is written as (column, row).
+import random
 import ./family { Year }
 import ./hex { Heading, Tile }
 import ./places { Place }
 import ./roads { Link, Road }
+import ./tools
 import ./town { Town }
 import ./valley
 
@@ -60,7 +62,7 @@ pub fn town_along(year: Year, directions: Str) -> Town {
 }
 
 // A three-star town for each year, with the seconds that its trip takes. They were found and timed
-// by a separate program, which shares no code with this one.
+// by a separate program, and model.tests times them again.
 pub table fine_town(year: Year) -> (Str, Int) {
   1 => ("ne nw nursery nw ne village_school nw^ w windmill sw se bakery", 535)
   2 => ("nw nw bakery e e nursery e^ ne village_school ne ne e high_school e^ e windmill", 755)
@@ -70,4 +72,29 @@ pub table fine_town(year: Year) -> (Str, Int) {
   6 => ("nw nw bakery ne ne ne^ windmill e e village_school se se se se se high_school se se circus e e boatyard e se music_school", 907)
   7 => ("nw nw bakery ne ne ne^ windmill e e e e e^ e goat_farm sw sw music_school se se sw boatyard sw se circus e e high_school", 993)
   8 => ("nw nw bakery ne ne ne^ windmill e e e e e^ music_school e e^ observatory se se goat_farm sw sw sw sw sw circus ne ne boatyard", 1086)
+}
+
+// A town as a player might leave it. Some of a fine town's buildings are moved and given roads, and
+// shortcuts are laid and dug up.
+pub fn drawn_town(year: Year, seed: u32) -> Town {
+  var dice = random.new(seed), town = town_along(year, fine_town(year).0)
+  for _ in 0..1 + dice.below(6) {
+    paved = town.roads.keys().flat_map(link => [link.first, link.second])
+    from = paved[dice.below(paved.size)]
+    var to = paved[dice.below(paved.size)]
+    if dice.below(2) == 0 {
+      stops = family.stops(year)
+      place = stops[dice.below(stops.size)]
+      sites = town.sites_for(place).sorted_by(tile => hex.distance(tile, from))
+      to = sites[dice.below(min(sites.size, 4))]
+      town.build(place, to)
+    }
+
+    path = [from] + hex.line(from, to)
+    town = tools.apply(town, :road(:bridge), path).town
+    if dice.below(2) == 0 { town = tools.apply(town, :road(:ramp), path).town }
+    if dice.below(8) == 0 { town = tools.apply(town, :bulldozer, [from]).town }
+  }
+
+  town
 }
