@@ -38,3 +38,36 @@ test "a saved town that breaks the rules gives way to a new game" {
   tab.reload()
   expect tab.count(css(".surface")) == 4
 }
+
+const first_version = """
+  \{"town":\{"year":2,"roads":[
+  [\{"first":67,"second":81},"street"],[\{"first":54,"second":67},"street"],
+  [\{"first":54,"second":55},"street"],[\{"first":55,"second":56},"street"],
+  [\{"first":56,"second":57},"ramp"],[\{"first":44,"second":57},"street"],
+  [\{"first":32,"second":44},"street"],[\{"first":19,"second":32},"bridge"],
+  [\{"first":19,"second":20},"bridge"],[\{"first":20,"second":21},"ramp"],
+  [\{"first":21,"second":22},"street"]],
+  "sites":[["bakery",54],["nursery",56],["village_school",44],["high_school",20],["windmill",22]]},
+  "times":[[1,659]]}
+  """
+
+test "a game that the first version saved opens as it was left" {
+  tab = open_game()
+  tab.store(:local, "seven-on-one-bicycle", first_version)
+  tab.reload()
+  expect text_of(tab, "#verdict h3") == "Everyone is there by 8:12:35"
+  expect (text_of(tab, "#coins"), text_of(tab, "#star-count")) == ("9 coins", "★ 2")
+}
+
+test "a saved town that overspends, crowds its buildings or misplaces one isn't opened" {
+  (good, bad) = each(
+    (`"year":2`, `"year":1`),
+    (`["nursery",56]`, `["nursery",68]`),
+    (`["windmill",22]`, `["windmill",71]`),
+  )
+
+  tab = open_game()
+  tab.store(:local, "seven-on-one-bicycle", first_version.replace(good, bad))
+  tab.reload()
+  expect (text_of(tab, "#coins"), text_of(tab, "#star-count")) == ("12 coins", "★ 0")
+}

@@ -80,8 +80,14 @@ pub proof fn distance_counts_steps(from: Tile, to: Tile) {
 
 // The tiles after `from` on a shortest way to `to`.
 pub fn line(from: Tile, to: Tile) -> List<Tile> {
+  claim terminates
+  claim never panics
+
   var tiles = List<Tile>(), here = from
   while here != to {
+    decreases distance(here, to)
+
+    proof distance_counts_steps(here, to)
     here = neighbors(here).min_by(next => distance(next, to)) else panic("a tile has neighbors")
     tiles.push(here)
   }

@@ -18,6 +18,9 @@ pub fn apply(town: Town, tool: Tool, path: [Tile]) -> Attempt {
     (:bulldozer, _) => is_dug_up(town, result.town, links_along(path)) and result.refusal is none
   }
 
+  claim terminates
+  claim never panics
+
   last = path.last() else return Attempt { town }
   match tool {
     :road(road) => pave(town, road, path)

@@ -61,3 +61,15 @@ test "a saved town is read back only if it keeps the rules" {
   expect json.try_decode<Town>(saved) == town
   expect json.try_decode<Town>(saved.replace("bridge", "street")) is none
 }
+
+// A saved town has to keep the rules to be loaded, so a change to the land can lose someone's game.
+test "the land takes as many pieces of each road as it always has" {
+  var links = Set<Link>(), heights = List.filled(hex.rows, 0)
+  for tile in 0..hex.tile_count {
+    heights[hex.row(tile)] += valley.height(tile)
+    for next in hex.neighbors(tile) { links.add(Link(tile, next)) }
+  }
+
+  expect Road.all.map(road => links.count(link => road.misfit(link) is none)) == [163, 30, 78]
+  expect heights == [60, 52, 31, 20, 10, 7, 1, 2, 8, 5]
+}
