@@ -29,6 +29,8 @@ test "stars add up over the years, and Undo takes a year back" {
   expect text_of(tab, "#star-count") == "★ 3"
   tab.click("Undo")
   expect text_of(tab, "#star-count") == "★ 2" and tab.is_visible("On to year 3")
+  tab.click("Redo")
+  expect text_of(tab, "#star-count") == "★ 3" and tab.has_text(css("#chapter"), "Year 3")
 }
 
 test "the last year ends with the album, and starting again asks first" {
@@ -41,4 +43,18 @@ test "the last year ends with the album, and starting again asks first" {
   tab.click("Start a new town")
   tab.click("Start again")
   expect text_of(tab, "#star-count") == "★ 0" and text_of(tab, "#coins") == "12 coins"
+}
+
+test "each year's stars go by its own targets, and rebuilding leaves the album alone" {
+  tab = open_town(town_along(8, fine_town(8).0), times: [781, 840, 781, 900, 1260, 1501, 1140])
+  drag(tab, [(3, 6), (4, 6)])
+  tab.click("Album")
+  expect tab.texts(css(".result .stars")) == ["★☆☆", "★★★", "★★☆", "★★★", "★★☆", "★☆☆", "★★★"]
+  expect text_of(tab, "#star-count") == "★ 15" and tab.is_visible("The family album")
+}
+
+test "finishing the last year again replaces its time, even with a slower one" {
+  tab = open_town(town_along(8, fine_town(8).0), times: [600; 8])
+  tab.click("Finish the album")
+  expect tab.texts(css(".result")) == List<Text>.filled(7, "8:10:00 ★★★") + ["8:18:06 ★★★"]
 }

@@ -1,6 +1,6 @@
 import test_tabs { css }
 import ./player { drag, open_game, open_town, text_of }
-import ./rules/sketch { town_along }
+import ./rules/sketch { fine_town, town_along }
 
 with test_tabs
 
@@ -12,6 +12,19 @@ test "a whole drag is undone at once, and one that built nothing isn't a step" {
   expect text_of(tab, "#coins") == "12 coins" and tab.is_disabled("Undo")
   tab.click("Redo")
   expect text_of(tab, "#coins") == "10 coins" and tab.is_disabled("Redo")
+}
+
+test "a building in hand is put down when the year changes" {
+  tab = open_town(town_along(1, fine_town(1).0))
+  tab.click("Move Bakery")
+  tab.click("On to year 2")
+  expect tab.count(css(".site")) == 0
+  for step in ["Undo", "Redo"] {
+    tab.click("Move Bakery")
+    expect tab.count(css(".site")) > 0
+    tab.click(step)
+    expect tab.count(css(".site")) == 0
+  }
 }
 
 test "the town is still there after a reload" {

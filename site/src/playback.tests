@@ -1,5 +1,6 @@
 import test_tabs { css, wait }
-import ./player { drag, finish_first_town, open_game, text_of }
+import ./player { drag, finish_first_town, open_game, open_town, text_of }
+import ./rules/sketch { fine_town, town_along }
 
 with test_tabs
 
@@ -17,6 +18,30 @@ test "the load lightens at each stop, and more slopes and corners open up" {
   }
 
   expect text_of(tab, "#clock") == "8:08:03"
+}
+
+test "in the last year, the loads, limits and stops are that year's" {
+  tab = open_town(town_along(8, fine_town(8).0))
+  expect text_of(tab, ".load b") == "230 | 190 | 170 | 110 | 90"
+  expect text_of(tab, "#stops strong")
+    == "Bakery | Windmill | Music School | Observatory | Goat Farm | Circus | Boatyard"
+  expect text_of(tab, "#stops .rider") == "Papa | Mama | Bea | Theo | Pip | Juno | Otto"
+
+  times = tab.texts(css("#stops .time"))
+  for stop, (load, open) in [
+    ("283 kg 6 aboard", ""),
+    ("219 kg 5 aboard", "6% hill"),
+    ("164 kg 4 aboard", "6% hill | Sharp turn | 8% hill"),
+    ("102 kg 3 aboard", "6% hill | Sharp turn | 8% hill | U-turn"),
+    ("78 kg 2 aboard", "6% hill | Sharp turn | 8% hill | U-turn | 12% hill"),
+  ] {
+    parts = times[stop].split(':').list().filter_map(part => part.to_int())
+    tab.type("Time", "{parts[1] * 60 + parts[2]}")
+    expect text_of(tab, "#load") == load and text_of(tab, ".open .label") == open
+  }
+
+  // Theo has been left beside the observatory, which is at (871, 121).
+  expect tab.attribute(css("#traffic .rider-theo"), "transform") == "translate(905.0 114.0)"
 }
 
 test "the map shows the route, with the bicycle on it and the children where they were dropped" {

@@ -12,9 +12,12 @@ pub fn open_game() -> BrowserTab {
   tab
 }
 
-pub fn open_town(town: Town) -> BrowserTab {
+// `times` are the album's, from the first year on.
+pub fn open_town(town: Town, times: [u32] = []) -> BrowserTab {
+  var progress = Progress { town }
+  for index, seconds in times { progress.times[index + 1] = seconds }
   tab = open_game()
-  tab.store(:local, "seven-on-one-bicycle", json.encode(Progress { town }))
+  tab.store(:local, "seven-on-one-bicycle", json.encode(progress))
   tab
 }
 

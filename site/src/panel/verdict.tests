@@ -17,6 +17,7 @@ test "the verdict leads a new player from one missing piece to the next" {
   build(tab, "Bakery", 1, 3)
   expect text_of(tab, "#verdict p") == "No road leads there from home. Drag one out to its door."
   expect text_of(tab, ".name.missed") == "Bakery | Windmill"
+  expect tab.attribute(css("#trouble"), "transform") == "translate(286.0 91.0)"
   drag(tab, [(3, 2), (3, 1), (3, 0)])
   expect text_of(tab, "#verdict h3") == "They can't reach the Bakery"
   expect text_of(tab, ".name.missed") == "Bakery"
@@ -45,6 +46,29 @@ test "a hill that's too steep is explained, and ringed on the map" {
     == "The lightest load that gets near it is 146 kg, and the 12% climb takes 90 kg at most. "
       + "Try a ramp, or a gentler way up."
   expect tab.attribute(css("#trouble"), "transform") == "translate(266.5 190.0)"
+}
+
+test "a corner that's too sharp is explained, and ringed on the map" {
+  tab = player.open_town(
+    sketch.town_along(1, "e nw nw nursery nw w bakery e ne village_school ne nw windmill")
+  )
+  expect text_of(tab, "#verdict p")
+    == "The lightest load that gets near it is 253 kg, and the sharp corner takes 190 kg at most. "
+      + "Try a wider bend."
+  expect tab.attribute(css("#trouble"), "transform") == "translate(364.0 478.0)"
+}
+
+test "a stop that isn't built is for whoever needs it this year" {
+  var town = sketch.town_along(7, sketch.fine_town(7).0)
+  town.demolish(:high_school)
+  expect text_of(player.open_town(town), "#verdict p")
+    == "It isn't built yet. Find a site for Otto, across the river."
+}
+
+test "a three-star town is told so" {
+  tab = player.open_town(sketch.town_along(1, sketch.fine_town(1).0))
+  expect text_of(tab, "#verdict .stars") == "★★★"
+  expect text_of(tab, "#verdict p") == "A perfect morning, with time to spare."
 }
 
 test "only the glowing tiles take a building, and a miss leaves it in hand" {

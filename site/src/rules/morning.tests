@@ -92,6 +92,11 @@ test "so is the morning of a town that spends every coin on a tangle of streets"
 
 // Returns how the morning ended.
 fn compare_with_model(town: Town) -> Text {
+  for stop in family.stops(town.year) {
+    expect Map.of(town.steps_to(stop).map((tile, count) => (Int(tile), count)), it => it)
+      == model.pieces_from(town, stop)
+  }
+
   morning = Morning(town)
   trouble = morning.trouble else {
     expect model.quickest(town) == morning.end().clock

@@ -14,6 +14,12 @@ test "a street stops for the river, and goes on from the other bank" {
   expect attempt.town.roads.size == 2 and attempt.refusal == :misfit(:needs_bridge)
 }
 
+test "the player is told of the first piece that's refused, and of nothing if none is" {
+  path = hex.line(at(12, 6), at(0, 6)).reversed()
+  expect apply(Town(), :road(:bridge), path).refusal is none
+  expect apply(Town(), :road(:street), path + [at(12, 6)]).refusal == :misfit(:needs_bridge)
+}
+
 test "a ramp replaces a street, but a street leaves a ramp alone" {
   steep = apply(Town(), :road(:street), over_the_knoll).town
   gentle = apply(steep, :road(:ramp), over_the_knoll).town
