@@ -19,10 +19,17 @@ table seat(rider: Rider) -> u8 {
 
 pub fn Crew.has(self, rider: Rider) -> Bool { @seats & seat(rider) != 0 }
 
-pub fn Crew.riders(self) -> List<Rider> { Rider.all.filter(rider => @has(rider)) }
+pub fn Crew.riders(self) -> List<Rider> {
+  claim every rider: Rider {
+    result.count(other => other == rider) == if @has(rider) { 1 } else { 0 }
+  }
+
+  Rider.all.filter(rider => @has(rider))
+}
 
 pub fn Crew.count(self) -> Int {
   claim result >= 0 and (result == 0) == @is_empty()
+  claim result == @riders().size
 
   Rider.all.count(rider => @has(rider))
 }

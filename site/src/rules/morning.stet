@@ -86,7 +86,11 @@ pub fn Morning.new(town: Town) -> Morning {
   }
 }
 
-pub fn Morning.end(self) -> Waypoint { @ride[@ride.size - 1] }
+pub fn Morning.end(self) -> Waypoint {
+  claim result == plan.end_of(@ride)
+
+  @ride[@ride.size - 1]
+}
 
 // It lists each rider's own stop at the moment when they hop off, in order, and nothing else.
 spec fn is_timetable(town: Town, points: [Waypoint], drops: [DropOff]) -> Bool {

@@ -138,7 +138,16 @@ fn compare_with_model(town: Town) -> Text {
       expect pieces[top] == pieces[halt.tile] - 1
       "hill"
     }
-    :corner(_) => "corner"
+    :corner(corner) => {
+      expect Heading.all.any(heading => {
+        hex.neighbor(halt.tile, heading) is some(next)
+          and town.grade(halt.tile, next) is not none
+          and pieces[next] == pieces[halt.tile] - 1
+          and halt.corner_toward(heading) == corner
+      })
+
+      "corner"
+    }
     else => panic("the stop is built, and has a road")
   }
 }
