@@ -56,33 +56,59 @@ Where the brief is silent, this is what was decided:
 
 These hold for every town and every year. The claims are in [site/src/rules](site/src/rules).
 
+- **The family's moves are exactly those that the rules above allow,** and take the times above.
+  rulebook.stet and geometry.stet state those rules apart from the code. (ride.stet, hex.stet)
 - **The trip is the quickest.** It keeps the rules, and no trip that does, in any order or by any
   roads, takes less time. If there's a trip at all, the family never gives up. (morning.stet)
 - **If no trip works, a stop is named.** Someone needs it, and either no ride gets there, or none
-  does with the riders who are left. (morning.stet, plan.stet)
+  does with the riders who are left. In that second case each stop can be reached by some ride, and
+  no ride drops more riders than the one that's shown. (morning.stet, plan.stet)
+- **What's blamed is real.** The stop isn't built, or no road joins it to where the ride halts, or
+  there's a hill or a corner there that's too much for those aboard. (morning.stet)
+- **Every town gets an answer.** The search ends and doesn't panic. That leaves out how long it
+  takes, and running out of memory or stack. (morning.stet, search.stet)
+- **The timetable** lists each stop that's made, in order, at the moment when its riders have hopped
+  off, and nothing else. (morning.stet)
 - **Someone aged 12 or more is aboard** until the bicycle is empty. Riders hop off only at their own
   stop, and nobody gets back on. (promises.stet)
 - **No slope or corner is over the limits above** for the riders who are aboard. (promises.stet)
 - **A full bicycle can't take a steep hill or a sharp corner.** Hopping off never closes one, and a
   rider who's alone can take them all. (bicycle.stet)
-- **The town never overspends,** and its roads and buildings pass the rules for where they may go.
-  A year can be finished if it has a trip, and not otherwise. (town.stet, story.stet)
+- **The town never overspends,** and its roads and buildings keep the rules for where they may go.
+  One that keeps them, and can be paid for, is never refused. (town.stet, roads.stet)
+- **A tool changes just what it's used on,** and leaves every other road and building, and the year,
+  alone. Removing a road gives back its whole price. (tools.stet, town.stet)
+- **A year can be finished if it has a trip,** and not otherwise. The album then has the quickest
+  trip's time for that year, even if it had another, and the other years' times and all that's built
+  stay as they were. Stars go by that year's targets. (story.stet)
 
-The proofs are about the answer that the search gives. That it always finishes is only tested.
+The proofs stop at the rules. They don't say that the page passes a rule the right town or year, or
+draws its answer.
 
 ## What's only tested
 
-- What the proofs take as given: the grid and its angles, heights and slopes, the riders' weights,
-  the time that each move takes, and which land suits each road and building.
-- That every year can earn three stars on its coins. Those eight towns were found and timed by a
-  separate program, which isn't kept here, and the page's times agree with it to the second.
-- Which unreachable stop is named first, and the explanation of what's in the way.
-- All that the page draws and does: the timetable, signs, playback, gestures, keys, Undo and saving.
+- What the proofs take as given: the land, the riders' ages, weights and stops, which land suits
+  each building, and the prices, coins and targets.
+- That every year can earn three stars on its coins.
+- Which unreachable stop is named first. That the ride halts as near to it as any can, with the
+  lightest load, and that the hill or corner that's blamed leads toward it.
+- The path that a gesture makes, and which reason is given for a refusal.
+- All that the page draws and does: the wording, signs, playback, gestures, keys, album, Undo and
+  saving. A game that the first version saved has to go on opening.
+
+rules/model.tests is a second, plain timer of towns, with its own family, grid and search. It shares
+only the town, the names of places and the land's heights. The tests compare it with the eight
+three-star towns, with hundreds of generated ones, and with two that are drawn on the page.
+
+## What's checked as it runs
+
+A saved town is loaded only if it keeps the rules for coins, roads and buildings, and otherwise a
+new game opens. The times in a saved album are taken on trust.
 
 ## The code
 
 In site/src, rules/ has no vars or views. game.stet, editor.stet and playback.stet hold the state,
-map/ draws the valley, and panel/ draws what's beside it.
+map/ draws the valley, and panel/ draws what's beside it. The lemmas are in rules/proofs.
 
 The page uses Stet's look, icons, dialog, tooltips, shortcuts and extra/undo. It leaves these parts:
 
