@@ -29,7 +29,7 @@ pub fn Crew.riders(self) -> List<Rider> {
 
 pub fn Crew.count(self) -> Int {
   claim result >= 0 and (result == 0) == @is_empty()
-  claim result == @riders().size
+  claim result == Rider.all.sum(rider => if @has(rider) { 1 } else { 0 })
 
   Rider.all.count(rider => @has(rider))
 }

@@ -97,6 +97,7 @@ pub fn choose(town: Town, arrivals: Arrivals) -> Plan {
   best_ride = search.ride_to(town, arrivals, best)
   if best.crew.is_empty() { return :trip(best_ride) }
 
+  proof a_pedaler_is_always_aboard(town, arrivals)
   if missed_stop(town, arrivals, none) is some(stop) { return :unreachable(stop) }
 
   prove every rider: Rider { has_a_ride_to(town, destination(rider, town.year)) } by {

@@ -1,4 +1,4 @@
-// Lemmas to show that a family with no trip always has a stop to name.
+// Lemmas to show that a family with no trip always has a stop to name, and how far they get.
 part of plan
 
 spec fn may_hop_off(rider: Rider, aboard: Crew, year: family.Year) -> Bool {
@@ -27,6 +27,15 @@ proof fn the_fewest_never_get_there(town: Town, arrivals: Arrivals, fewest: Crew
     }
   } by {
     ride.riders_may_hop_off_at_their_stop(town, state, stop)
+  }
+}
+
+proof fn a_pedaler_is_always_aboard(town: Town, arrivals: Arrivals) {
+  require is_explored(town, arrivals)
+  claim every state, _ in arrivals {
+    state.crew.is_empty() or state.crew.pedalers(town.year) > 0
+  } by {
+    promises.nobody_is_left_without_a_pedaler(town, way_to(town, arrivals, state).points)
   }
 }
 
