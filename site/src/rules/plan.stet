@@ -109,7 +109,6 @@ pub fn choose(town: Town, arrivals: Arrivals) -> Plan {
   // If these riders could get to all of their stops, one of them could hop off and leave fewer.
   // So there's always a stop to name.
   prove missed is not none by {
-    promises.nobody_is_left_without_a_pedaler(town, best_ride)
     someone_may_hop_off(best.crew, town.year)
     prove every rider: Rider {
       if may_hop_off(rider, best.crew, town.year) {
