@@ -5,16 +5,10 @@ import ./rules/hex { Tile }
 import ./rules/tools { Tool }
 import ./rules/town { Refusal }
 import ./rules/valley
-
-// A drag has to come this near a tile's center, so that clipping a corner doesn't count.
-const drag_reach = 33.0
-const road_reach = 18.0
-const click_slack = 12.0
-
-data Drag { path: List<Tile>, began: Point, has_moved: Bool = false }
+import ./stroke { Stroke }
 
 // After a click with a road tool, the player is aiming from that tile, and a second click builds.
-type Gesture = idle | dragging(Drag) | aiming(Tile)
+type Gesture = idle | dragging(Stroke) | aiming(Tile)
 
 pub var tool = Tool.road(:street)
 pub var cursor: Tile? = none
@@ -23,7 +17,7 @@ var last_refusal: Refusal? = none
 
 pub live path: List<Tile> = match @gesture {
   :idle => []
-  :dragging(drag) => drag.path
+  :dragging(drag) => drag.path()
   :aiming(from) => [from] + hex.line(from, @cursor else from)
 }
 
@@ -65,44 +59,25 @@ pub fn redo() {
 
 pub fn press(point: Point) {
   @cursor = layout.tile_at(point)
-  tile = @cursor else return cancel()
   @gesture = match @gesture {
-    :aiming(from) if from == tile => :idle
-    :aiming(_) => :dragging(Drag { path: @path, began: point })
-    else => :dragging(Drag { path: road_under(point, tile) else [tile], began: point })
+    :aiming(from) if @cursor is none or @cursor == from => :idle
+    :aiming(_) => :dragging(stroke.carry_on(@path, point))
+    else => :dragging(stroke.begin(game.town, @tool, point) else return cancel())
   }
 
   @last_refusal = none
 }
 
-// The ramp and the bulldozer can be used on one piece of road, by pressing its middle.
-fn road_under(point: Point, tile: Tile) -> List<Tile>? {
-  if @tool is not (:bulldozer | :road(:ramp)) { return none }
-  other = try hex.neighbors(tile).first_where(next => {
-    game.town.grade(tile, next) is not none
-      and layout.midpoint(tile, next).distance(point) <= road_reach
-  })
-
-  [other, tile]
-}
-
 pub fn move(point: Point) {
   @cursor = layout.tile_at(point)
-  drag_to(point, layout.tile_at(point, reach: drag_reach))
-}
-
-fn drag_to(point: Point, tile: Tile?) {
-  if edit @gesture is :dragging(drag) {
-    if point.distance(drag.began) > click_slack { drag.has_moved = true }
-    if drag.has_moved and tile is some(next) { tools.extend(edit drag.path, next) }
-  }
+  if edit @gesture is :dragging(drag) { drag.move(point) }
 }
 
 pub fn release(point: Point) {
-  drag_to(point, layout.tile_at(point))
+  if edit @gesture is :dragging(drag) { drag.end(point) }
   :dragging(drag) = @gesture else return
-  if @tool is :road(_) and drag.path.size == 1 and not drag.has_moved {
-    @gesture = :aiming(drag.path[0])
+  if @tool is :road(_) and drag.clicked_tile() is some(tile) {
+    @gesture = :aiming(tile)
   } else {
     finish()
   }

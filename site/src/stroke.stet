@@ -1,0 +1,51 @@
+// Follows the pointer from a press to its release, to find the tiles that a tool is used on.
+import ./map/layout { Point }
+import ./rules/hex { Tile }
+import ./rules/tools { Tool }
+import ./rules/town { Town }
+
+// A drag has to come this near a tile's center, so that clipping a corner doesn't count.
+const drag_reach = 33.0
+const road_reach = 18.0
+const click_slack = 12.0
+
+pub type Stroke { tiles: List<Tile>, began: Point, has_moved: Bool = false }
+
+// Returns none if there's nothing at this point to use the tool on.
+pub fn begin(town: Town, tool: Tool, point: Point) -> Stroke? {
+  tile = try layout.tile_at(point)
+  Stroke { tiles: road_under(town, tool, point, tile) else [tile], began: point }
+}
+
+// The second of two clicks carries on from the path that was aimed.
+pub fn carry_on(take aimed: List<Tile>, point: Point) -> Stroke {
+  Stroke { tiles: aimed, began: point }
+}
+
+// The ramp and the bulldozer can be used on one piece of road, by pressing its middle.
+fn road_under(town: Town, tool: Tool, point: Point, tile: Tile) -> List<Tile>? {
+  if tool is not (:bulldozer | :road(:ramp)) { return none }
+  other = try hex.neighbors(tile).first_where(next => {
+    town.grade(tile, next) is not none and layout.midpoint(tile, next).distance(point) <= road_reach
+  })
+
+  [other, tile]
+}
+
+pub fn Stroke.path(self) -> List<Tile> { @tiles }
+
+// The tile that was pressed, if the pointer has stayed there.
+pub fn Stroke.clicked_tile(self) -> Tile? {
+  if @tiles is [tile] and not @has_moved { tile } else { none }
+}
+
+pub fn Stroke.move(edit self, point: Point) {
+  @drag_to(point, layout.tile_at(point, reach: drag_reach))
+}
+
+pub fn Stroke.end(edit self, point: Point) { @drag_to(point, layout.tile_at(point)) }
+
+fn Stroke.drag_to(edit self, point: Point, tile: Tile?) {
+  if point.distance(@began) > click_slack { @has_moved = true }
+  if @has_moved and tile is some(next) { tools.extend(edit @tiles, next) }
+}
