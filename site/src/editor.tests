@@ -66,6 +66,24 @@ test "clicking a steep street's sign makes it a ramp, and removing that refunds 
   expect tab.count(css(".surface")) == 4 and text_of(tab, "#coins") == "12 coins"
 }
 
+test "dragging along a road from its middle removes that road, and not the building at its end" {
+  tab = open_game()
+  (lane, nursery) = (layout.center(at(3, 5)), layout.center(at(3, 4)))
+  tab.click("Remove")
+  player.point_at(tab, lane.toward(nursery, 0.4))
+  tab.pointer_down()
+  player.point_at(tab, nursery)
+  tab.pointer_up()
+  expect (tab.count(css(".surface")), tab.count(css("#map [data-place]"))) == (3, 2)
+}
+
+test "dragging back to the start removes nothing" {
+  tab = open_game()
+  tab.click("Remove")
+  drag(tab, [(3, 4), (3, 5), (3, 4)])
+  expect (tab.count(css(".surface")), tab.count(css("#map [data-place]"))) == (4, 2)
+}
+
 test "a second finger doesn't steer a drag, and an interrupted one builds nothing" {
   tab = open_game()
   spots = [3, 5, 0].map(x => layout.center(at(x, 6)))
