@@ -1,0 +1,79 @@
+import ./rules/places { Place }
+import ./rules/roads { Link, Road }
+
+// Presses at the first point, moves through the others, and lets go at the last.
+fn after_stroke(town: Town, tool: Tool, points: [Point]) -> Town {
+  var drag = begin(town, tool, points[0]) else return town
+  for point in points[1..] { drag.move(point) }
+  drag.end(points[points.size - 1])
+  tools.apply(town, tool, drag.path()).town
+}
+
+fn cheapest_road(link: Link) -> Road? { Road.all.first_where(road => road.misfit(link) is none) }
+
+// Every piece of road that the valley can take, in both directions.
+fn pieces() -> List<(Tile, Tile)> {
+  var found = List<(Tile, Tile)>()
+  for from in 0..hex.tile_count {
+    for to in hex.neighbors(from) {
+      if cheapest_road(Link(from, to)) is not none { found.push((from, to)) }
+    }
+  }
+
+  found
+}
+
+// As much as can be built around a piece of road, so that a tool that misses it hits something.
+fn town_around(from: Tile, to: Tile) -> Town {
+  var town = Town(year: 8)
+  for tile in [from, to] {
+    for next in hex.neighbors(tile) {
+      if cheapest_road(Link(tile, next)) is some(road) { town.lay(Link(tile, next), road) }
+    }
+  }
+
+  if Place.all.first_where(place => town.sites_for(place).has(to)) is some(place) {
+    town.build(place, to)
+  }
+
+  town
+}
+
+const piece_tools: List<Tool> = [:bulldozer, :road(:ramp)]
+
+test "a drag along one piece of road, from its middle, works on that piece alone" {
+  for (from, to) in pieces() {
+    town = town_around(from, to)
+    for shares in [[0.4, 0.5, 0.7], [0.4, 0.7, 1.0], [0.4, 0.2, 0.0], [0.4, 1.0, 0.0]] {
+      points = shares.map(share => layout.center(from).toward(layout.center(to), share))
+      for tool in piece_tools {
+        expect after_stroke(town, tool, points) == tools.apply(town, tool, [from, to]).town
+      }
+    }
+  }
+}
+
+test "a drag that goes to the next tile and comes back changes nothing" {
+  for (from, to) in pieces() {
+    town = town_around(from, to)
+    for tool in piece_tools {
+      expect after_stroke(town, tool, [to, from, to].map(layout.center)) == town
+    }
+  }
+}
+
+test "a drag that leaves its tile never takes a building, wherever it wanders" (
+  choice: u16,
+  first: hex.Heading,
+  more: List<hex.Heading>,
+) {
+  all = pieces()
+  (from, to) = all[choice % all.size]
+  town = town_around(from, to)
+  var tiles: List<Tile> = [to, hex.neighbor(to, first) else from]
+  for heading in more {
+    tiles.push(hex.neighbor(tiles[tiles.size - 1], heading) else to)
+  }
+
+  expect after_stroke(town, :bulldozer, (tiles + [to]).map(layout.center)).sites == town.sites
+}
