@@ -17,7 +17,7 @@ var last_refusal: Refusal? = none
 
 pub live path: List<Tile> = match @gesture {
   :idle => []
-  :dragging(drag) => drag.path()
+  :dragging(drag) => drag.path(@tool)
   :aiming(from) => [from] + hex.line(from, @cursor else from)
 }
 

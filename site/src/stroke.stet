@@ -9,12 +9,20 @@ const drag_reach = 33.0
 const road_reach = 18.0
 const click_slack = 12.0
 
-pub type Stroke { tiles: List<Tile>, began: Point, has_moved: Bool = false }
+// `holds_road` means that the first two tiles are the ends of a piece of road that was pressed.
+pub type Stroke {
+  tiles: List<Tile>,
+  began: Point,
+  holds_road: Bool = false,
+  has_moved: Bool = false,
+  has_left_tile: Bool = false,
+}
 
 // Returns none if there's nothing at this point to use the tool on.
 pub fn begin(town: Town, tool: Tool, point: Point) -> Stroke? {
   tile = try layout.tile_at(point)
-  Stroke { tiles: road_under(town, tool, point, tile) else [tile], began: point }
+  ends = road_under(town, tool, point, tile) else return Stroke { tiles: [tile], began: point }
+  Stroke { tiles: ends, began: point, holds_road: true }
 }
 
 // The second of two clicks carries on from the path that was aimed.
@@ -32,7 +40,10 @@ fn road_under(town: Town, tool: Tool, point: Point, tile: Tile) -> List<Tile>? {
   [other, tile]
 }
 
-pub fn Stroke.path(self) -> List<Tile> { @tiles }
+// The bulldozer clears a path of one tile, which mustn't happen to a drag that's been taken back.
+pub fn Stroke.path(self, tool: Tool) -> List<Tile> {
+  if tool == :bulldozer and @has_left_tile and @tiles.size == 1 { [] } else { @tiles }
+}
 
 // The tile that was pressed, if the pointer has stayed there.
 pub fn Stroke.clicked_tile(self) -> Tile? {
@@ -47,5 +58,16 @@ pub fn Stroke.end(edit self, point: Point) { @drag_to(point, layout.tile_at(poin
 
 fn Stroke.drag_to(edit self, point: Point, tile: Tile?) {
   if point.distance(@began) > click_slack { @has_moved = true }
-  if @has_moved and tile is some(next) { tools.extend(edit @tiles, next) }
+  if @has_moved and tile is some(next) { @step_to(next) }
+}
+
+// A piece of road that's held can be dragged along either way, and is never taken back.
+fn Stroke.step_to(edit self, next: Tile) {
+  if @holds_road and @tiles.size == 2 and @tiles[0] == next {
+    @tiles.reverse()
+  } else {
+    tools.extend(edit @tiles, next)
+  }
+
+  if @tiles.size > 1 { @has_left_tile = true }
 }

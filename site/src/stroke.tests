@@ -6,7 +6,7 @@ fn after_stroke(town: Town, tool: Tool, points: [Point]) -> Town {
   var drag = begin(town, tool, points[0]) else return town
   for point in points[1..] { drag.move(point) }
   drag.end(points[points.size - 1])
-  tools.apply(town, tool, drag.path()).town
+  tools.apply(town, tool, drag.path(tool)).town
 }
 
 fn cheapest_road(link: Link) -> Road? { Road.all.first_where(road => road.misfit(link) is none) }
