@@ -36,6 +36,12 @@ test "dragging back to the start, or changing tools while aiming, builds nothing
   expect text_of(tab, "#coins") == "12 coins"
 }
 
+test "dragging back takes the road back, even over tiles that the pointer skipped" {
+  tab = open_game()
+  drag(tab, [(3, 6), (4, 6), (5, 6), (3, 6)])
+  expect text_of(tab, "#coins") == "12 coins"
+}
+
 test "water needs a bridge" {
   tab = open_game()
   drag(tab, [(6, 6), (8, 6)])
