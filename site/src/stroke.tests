@@ -77,3 +77,19 @@ test "a drag that leaves its tile never takes a building, wherever it wanders" (
 
   expect after_stroke(town, :bulldozer, (tiles + [to]).map(layout.center)).sites == town.sites
 }
+
+test "a straight drag covers the tiles from its start to its end, however it jumps about" (
+  start: Tile,
+  heading: hex.Heading,
+  jumps: List<u8>,
+) {
+  var line: List<Tile> = [start]
+  while hex.neighbor(line[line.size - 1], heading) is some(next) { line.push(next) }
+
+  var drag = begin(Town(), :road(:street), layout.center(start)) else panic("that's a tile")
+  for jump in jumps {
+    reach = jump % line.size
+    drag.move(layout.center(line[reach]))
+    expect drag.path(:road(:street)) == line[..reach + 1]
+  }
+}
