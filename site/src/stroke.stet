@@ -56,18 +56,22 @@ pub fn Stroke.move(edit self, point: Point) {
 
 pub fn Stroke.end(edit self, point: Point) { @drag_to(point, layout.tile_at(point)) }
 
+// Any tiles that a quick pointer skipped are filled in, as if it had gone through each.
 fn Stroke.drag_to(edit self, point: Point, tile: Tile?) {
   if point.distance(@began) > click_slack { @has_moved = true }
-  if @has_moved and tile is some(next) { @step_to(next) }
+  if @has_moved and tile is some(reached) {
+    for next in hex.line(@tiles[@tiles.size - 1], reached) { @step_to(next) }
+  }
 }
 
-// A piece of road that's held can be dragged along either way, and is never taken back.
+// Going back a tile takes back the last step, but a piece of road that's held is kept.
 fn Stroke.step_to(edit self, next: Tile) {
-  if @holds_road and @tiles.size == 2 and @tiles[0] == next {
+  @has_left_tile = true
+  if @tiles.size < 2 or @tiles[@tiles.size - 2] != next {
+    @tiles.push(next)
+  } else if @holds_road and @tiles.size == 2 {
     @tiles.reverse()
   } else {
-    tools.extend(edit @tiles, next)
+    @tiles.pop()
   }
-
-  if @tiles.size > 1 { @has_left_tile = true }
 }

@@ -1,5 +1,6 @@
 import ./rules/places { Place }
 import ./rules/roads { Link, Road }
+import ./rules/sketch { at }
 
 // Presses at the first point, moves through the others, and lets go at the last.
 fn after_stroke(town: Town, tool: Tool, points: [Point]) -> Town {
@@ -76,6 +77,16 @@ test "a drag that leaves its tile never takes a building, wherever it wanders" (
   }
 
   expect after_stroke(town, :bulldozer, (tiles + [to]).map(layout.center)).sites == town.sites
+}
+
+test "a path fills its gaps, and can be taken back" {
+  over_the_river = [at(5, 6), at(6, 6), at(7, 6), at(8, 6), at(9, 6)]
+  var drag = carry_on([at(5, 6)], layout.center(at(5, 6)))
+  drag.move(layout.center(at(9, 6)))
+  expect drag.path(:road(:street)) == over_the_river
+  drag.move(layout.center(at(8, 6)))
+  drag.move(layout.center(at(8, 6)))
+  expect drag.path(:road(:street)) == over_the_river[..4]
 }
 
 test "a straight drag covers the tiles from its start to its end, however it jumps about" (

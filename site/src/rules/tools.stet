@@ -74,16 +74,6 @@ spec fn is_dug_up(before: Town, after: Town, links: [Link]) -> Bool {
   differs_only_in_roads(before, after, links) and every link in links { not after.roads.has(link) }
 }
 
-// Continues a path to a tile, filling in any that a quick pointer skipped. Going back a tile takes
-// back the last step.
-pub fn extend(edit path: List<Tile>, tile: Tile) {
-  if path.size >= 2 and path[path.size - 2] == tile {
-    path.pop()
-  } else if path.last() is some(last) {
-    path.append(hex.line(last, tile))
-  }
-}
-
 fn links_along(path: [Tile]) -> List<Link> {
   proved require path.size > 0
   claim result.size == path.size - 1 and every i, link in result {

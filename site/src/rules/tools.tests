@@ -34,12 +34,3 @@ test "the bulldozer takes a building before the roads under it, and spares it in
   expect apply(once, :bulldozer, [at(5, 6)]).town == town_along(1, "e")
   expect apply(town, :bulldozer, [at(6, 6), at(5, 6)]).town == town_along(1, "e e nursery")
 }
-
-test "a path fills its gaps, and can be taken back" {
-  var path: List<Tile> = [at(5, 6)]
-  extend(edit path, at(9, 6))
-  expect path == over_the_river
-  extend(edit path, at(8, 6))
-  extend(edit path, at(8, 6))
-  expect path == over_the_river[..4]
-}
