@@ -72,6 +72,20 @@ test "clicking a steep street's sign makes it a ramp, and removing that refunds 
   expect tab.count(css(".surface")) == 4 and text_of(tab, "#coins") == "12 coins"
 }
 
+test "the sign on a cliff can be clicked, though it's far from any tile's center" {
+  tab = player.open_town(sketch.town_along(1, "ne ne ne nw nw"))
+  tab.click("Ramp")
+  click_point(tab, layout.midpoint(at(4, 2), at(3, 1)))
+  expect text_of(tab, ".sign.slope") == "230"
+}
+
+test "clicking a roof removes the building, and not the road behind it" {
+  tab = open_game()
+  tab.click("Remove")
+  click_point(tab, layout.center(at(3, 4)).plus(-10.0, -30.0))
+  expect (tab.count(css(".surface")), tab.count(css("#map [data-place]"))) == (4, 1)
+}
+
 test "dragging along a road from its middle removes that road, and not the building at its end" {
   tab = open_game()
   (lane, nursery) = (layout.center(at(3, 5)), layout.center(at(3, 4)))
