@@ -24,8 +24,8 @@ fn pieces() -> List<(Tile, Tile)> {
   found
 }
 
-// As much as can be built around a piece of road, so that a tool that misses it hits something.
-fn town_around(from: Tile, to: Tile) -> Town {
+// As much as can be laid around a piece of road, so that a tool that misses it hits something.
+fn roads_around(from: Tile, to: Tile) -> Town {
   var town = Town(year: 8)
   for tile in [from, to] {
     for next in hex.neighbors(tile) {
@@ -33,6 +33,12 @@ fn town_around(from: Tile, to: Tile) -> Town {
     }
   }
 
+  town
+}
+
+// The same, with a building at the far end if one can stand there.
+fn town_around(from: Tile, to: Tile) -> Town {
+  var town = roads_around(from, to)
   if Place.all.first_where(place => town.sites_for(place).has(to)) is some(place) {
     town.build(place, to)
   }
@@ -41,6 +47,52 @@ fn town_around(from: Tile, to: Tile) -> Town {
 }
 
 const piece_tools: List<Tool> = [:bulldozer, :road(:ramp)]
+
+// The middle of a road's sign, and points near its rim.
+const on_a_sign: List<(F64, F64)> = [
+  (0.0, 0.0), (13.0, 0.0), (-13.0, 0.0), (0.0, 13.0), (0.0, -13.0), (9.0, 9.0), (9.0, -9.0),
+  (-9.0, 9.0), (-9.0, -9.0),
+]
+
+test "a click near the middle of a road works on that piece alone" {
+  for (from, to) in pieces() {
+    town = roads_around(from, to)
+    for (x, y) in on_a_sign {
+      for tool in piece_tools {
+        expect after_stroke(town, tool, [layout.midpoint(from, to).plus(x, y)])
+          == tools.apply(town, tool, [from, to]).town
+      }
+    }
+  }
+}
+
+test "a click on a building removes just that, unless a sign stands in front of it" {
+  for (from, to) in pieces() {
+    town = town_around(from, to)
+    if town.place_at(to) is none { continue }
+    signs = town.roads.filter((link, road) => road.steepness(link) > 4).keys()
+    for (x, y) in [(0.0, 0.0), (15.0, -20.0), (-15.0, -20.0), (10.0, -35.0), (0.0, -46.0)] {
+      point = layout.center(to).plus(x, y)
+      sign = signs.first_where(link => {
+        layout.midpoint(link.first, link.second).distance(point) <= 14.0
+      })
+
+      meant: List<Tile> = if sign is some(link) { [link.first, link.second] } else { [to] }
+      expect after_stroke(town, :bulldozer, [point]) == tools.apply(town, :bulldozer, meant).town
+    }
+  }
+}
+
+test "a press at a tile's center, where the keyboard presses, is on that tile" {
+  for (from, to) in pieces() {
+    town = town_around(from, to)
+    for tile in hex.neighbors(from) + hex.neighbors(to) {
+      for tool in piece_tools {
+        expect begin(town, tool, layout.center(tile))?.clicked_tile() == tile
+      }
+    }
+  }
+}
 
 test "a drag along one piece of road, from its middle, works on that piece alone" {
   for (from, to) in pieces() {
