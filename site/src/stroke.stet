@@ -1,6 +1,8 @@
 // Follows the pointer from a press to its release, to find the tiles that a tool is used on.
 import ./map/layout { Point }
+import ./rules/bicycle
 import ./rules/hex { Tile }
+import ./rules/roads { Link }
 import ./rules/tools { Tool }
 import ./rules/town { Town }
 
@@ -18,11 +20,19 @@ pub type Stroke {
   has_left_tile: Bool = false,
 }
 
+// A press goes to what's drawn in front: a sign, then a building, then a road, and then the ground.
 // Returns none if there's nothing at this point to use the tool on.
 pub fn begin(town: Town, tool: Tool, point: Point) -> Stroke? {
-  tile = try layout.tile_at(point)
-  ends = road_under(town, tool, point, tile) else return Stroke { tiles: [tile], began: point }
-  Stroke { tiles: ends, began: point, holds_road: true }
+  if tool == :bulldozer and building_at(town, point) is some(site) {
+    return Stroke { tiles: [site], began: point }
+  }
+
+  if tool is :bulldozer | :road(:ramp) and road_at(town, point) is some(link) {
+    ends = [link.first, link.second].sorted_by(end => -layout.center(end).distance(point))
+    return Stroke { tiles: ends, began: point, holds_road: true }
+  }
+
+  Stroke { tiles: [try layout.tile_at(point)], began: point }
 }
 
 // The second of two clicks carries on from the path that was aimed.
@@ -30,15 +40,24 @@ pub fn carry_on(take aimed: List<Tile>, point: Point) -> Stroke {
   Stroke { tiles: aimed, began: point }
 }
 
-// The ramp and the bulldozer can be used on one piece of road, by pressing its middle.
-fn road_under(town: Town, tool: Tool, point: Point, tile: Tile) -> List<Tile>? {
-  if tool is not (:bulldozer | :road(:ramp)) { return none }
-  other = try hex.neighbors(tile).first_where(next => {
-    town.grade(tile, next) is not none and layout.midpoint(tile, next).distance(point) <= road_reach
+fn building_at(town: Town, point: Point) -> Tile? {
+  is_on_sign = town.roads.any((link, road) => {
+    road.steepness(link) > bicycle.gentle_grade
+      and middle(link).distance(point) <= layout.sign_radius
   })
 
-  [other, tile]
+  if is_on_sign { return none }
+  town.sites.values().first_where(site => layout.is_on_building(site, point))
 }
+
+// The piece of road whose middle is nearest, if that's within reach.
+fn road_at(town: Town, point: Point) -> Link? {
+  town.roads.keys()
+    .filter(link => middle(link).distance(point) <= road_reach)
+    .min_by(link => middle(link).distance(point))
+}
+
+fn middle(link: Link) -> Point { layout.midpoint(link.first, link.second) }
 
 // The bulldozer clears a path of one tile, which mustn't happen to a drag that's been taken back.
 pub fn Stroke.path(self, tool: Tool) -> List<Tile> {

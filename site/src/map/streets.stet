@@ -80,7 +80,7 @@ pub view Signs(town: Town) {
   for i, sign in slope_signs(town) key i {
     <g class="sign slope" transform={sign.at.translation()}>
       <path d="M 23 0 L 10 -10 V 10 Z" transform="rotate({sign.degrees})"/>
-      <circle r="14"/>
+      <circle r={layout.sign_radius}/>
       <text y="4">"{sign.kg}"</text>
     </g>
   }
