@@ -20,6 +20,13 @@ test "the player is told of the first piece that's refused, and of nothing if no
   expect apply(Town(), :road(:street), path + [at(12, 6)]).refusal == :misfit(:needs_bridge)
 }
 
+test "the ramp passes over a gentle bridge without complaint, and so hides no real refusal" {
+  town = town_along(1, "e e e e e")
+  expect apply(town, :road(:ramp), over_the_river).refusal is none
+  expect apply(town, :road(:ramp), over_the_river + [at(10, 6), at(11, 6), at(12, 6)]).refusal
+    == :misfit(:woods)
+}
+
 test "a ramp replaces a street, but a street leaves a ramp alone" {
   steep = apply(Town(), :road(:street), over_the_knoll).town
   gentle = apply(steep, :road(:ramp), over_the_knoll).town
