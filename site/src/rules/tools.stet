@@ -31,10 +31,19 @@ pub fn apply(town: Town, tool: Tool, path: [Tile]) -> Attempt {
 }
 
 // Each piece of the path gets the road that's wanted there. One is left as it was only if no road
-// will do or the coins have run out, and then the player is told.
+// will do or the coins have run out. The player is told if a piece falls short, and only then.
 spec fn is_paved(before: Town, after: Attempt, chosen: Road, links: [Link]) -> Bool {
   differs_only_in_roads(before, after.town, links)
-    and every link in links { is_piece_paved(before, after, chosen, link) }
+    and (every link in links { is_piece_paved(before, after, chosen, link) })
+    and (after.refusal is not none)
+      == any link in links { falls_short(before, after.town, chosen, link) }
+}
+
+// The piece hasn't got the road that's wanted, or it's a steep bridge, which a ramp can't help.
+spec fn falls_short(before: Town, after: Town, chosen: Road, link: Link) -> Bool {
+  now = after.roads.get(link) else return true
+  now != wanted_road(before.roads.get(link), chosen, link)
+    or (chosen == :ramp and now == :bridge and now.steepness(link) > 4)
 }
 
 spec fn is_piece_paved(before: Town, after: Attempt, chosen: Road, link: Link) -> Bool {
