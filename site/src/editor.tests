@@ -51,6 +51,13 @@ test "water needs a bridge" {
   expect tab.count(css(".surface.bridge")) == 2 and text_of(tab, "#coins") == "6 coins"
 }
 
+test "clicking a steep bridge's sign with the ramp says why that won't help" {
+  tab = player.open_town(sketch.town_along(1, "ne ne ne ne ne e"))
+  tab.click("Ramp")
+  click_point(tab, layout.midpoint(at(6, 1), at(5, 1)))
+  expect text_of(tab, "#hint") == "A bridge can't be a ramp. Cross where the bank is lower."
+}
+
 test "a road goes only as far as the coins do" {
   tab = open_game()
   tab.click("Bridge")

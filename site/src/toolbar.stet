@@ -68,6 +68,7 @@ fn excuse(refusal: Refusal) -> Text {
   match refusal {
     :misfit(misfit) => misfit.reason
     :too_dear => "There aren't enough coins. Remove a road to get its price back."
+    :steep_bridge => "A bridge can't be a ramp. Cross where the bank is lower."
     :unsuitable(place) => "Not there. The {place.title} needs open land {place.needs}."
     :crowded => "That's too close. Leave a tile between buildings."
   }

@@ -1,4 +1,5 @@
 // What each tool does to the town when it's drawn along a path of tiles.
+import ./bicycle { gentle_grade }
 import ./hex { Tile }
 import ./places { Place }
 import ./roads { Link, Road }
@@ -93,7 +94,7 @@ fn links_along(path: [Tile]) -> List<Link> {
 }
 
 // The ramp and the bridge lay plain street where that will do, and a street never replaces
-// anything.
+// anything. The ramp passes over a bridge.
 fn pave(take town: Town, chosen: Road, path: [Tile]) -> Attempt {
   proved require path.size > 0
   claim is_paved(old town, result, chosen, links_along(path))
@@ -102,6 +103,11 @@ fn pave(take town: Town, chosen: Road, path: [Tile]) -> Attempt {
   links = links_along(path)
   for done, link in links {
     invariant is_paved(old town, Attempt { town, refusal }, chosen, links[..done])
+
+    if chosen == :ramp and town.roads.get(link) == :bridge {
+      if Road.bridge.steepness(link) > gentle_grade { refusal = refusal else :steep_bridge }
+      continue
+    }
 
     road = if chosen.misfit(link) == :not_needed { Road.street } else { chosen }
     if road == :street and town.roads.has(link) { continue }

@@ -10,7 +10,7 @@ import ./valley
 
 part proofs/town
 
-pub type Refusal = misfit(Misfit) | too_dear | unsuitable(Place) | crowded
+pub type Refusal = misfit(Misfit) | too_dear | steep_bridge | unsuitable(Place) | crowded
 
 // All the coins that the town has been given by this year.
 pub table budget(year: Year) -> Int {
