@@ -48,6 +48,16 @@ test "a hill that's too steep is explained, and ringed on the map" {
   expect tab.attribute(css("#trouble"), "transform") == "translate(266.5 190.0)"
 }
 
+test "a hill that has a ramp already isn't said to need one" {
+  dead_ends = "w w bakery home se se nursery home"
+  tab = player.open_town(
+    sketch.town_along(1, "{dead_ends} ne ne ne nw nw^ windmill e e village_school")
+  )
+  expect text_of(tab, "#verdict p")
+    == "The lightest load that gets near it is 253 kg, and the 6% climb takes 230 kg at most. "
+      + "Try a gentler way up, or a stop before it."
+}
+
 test "a corner that's too sharp is explained, and ringed on the map" {
   tab = player.open_town(
     sketch.town_along(1, "e nw nw nursery nw w bakery e ne village_school ne nw windmill")
