@@ -1,9 +1,10 @@
 // Puts the rules' answers into words.
 import ./rules/bicycle
-import ./rules/crew { Crew }
-import ./rules/family { Rider, Year }
+import ./rules/family { Rider }
 import ./rules/hex { Tile }
 import ./rules/morning { Trouble }
+import ./rules/ride { State }
+import ./rules/roads { Link, Road }
 import ./rules/story { Chapter }
 import ./rules/town { Town }
 import ./rules/valley
@@ -33,16 +34,20 @@ pub fn encouragement(chapter: Chapter, stars: Int) -> Text {
   "Make it by {time_of_day(minutes * 60)} for another star. Buildings are free to move."
 }
 
-// `aboard` is who's on the bicycle when it comes to a halt.
-pub fn explanation(trouble: Trouble, aboard: Crew, year: Year) -> Text {
+// `halt` is where the bicycle comes to a halt, and who's on it.
+pub fn explanation(town: Town, trouble: Trouble, halt: State) -> Text {
+  (aboard, year) = (halt.crew, town.year)
   (obstacle, limit, cure) = match trouble.cause {
     :unbuilt => {
       riders = names(family.bound_for(trouble.stop, year))
       return "It isn't built yet. Find a site for {riders}, {trouble.stop.needs}."
     }
     :no_road => return "No road leads there from home. Drag one out to its door."
-    :hill(_, grade) =>
-      ("the {grade}% climb", bicycle.climb_limit(grade), "Try a ramp, or a gentler way up")
+    :hill(top, grade) => (
+      "the {grade}% climb",
+      bicycle.climb_limit(grade),
+      hill_cure(town.roads[Link(halt.tile, top)]),
+    )
     :corner(:u_turn) => ("a U-turn", bicycle.corner_limit(:u_turn), "Give them a road onward")
     :corner(corner) => ("the sharp corner", bicycle.corner_limit(corner), "Try a wider bend")
   }
@@ -55,6 +60,12 @@ pub fn explanation(trouble: Trouble, aboard: Crew, year: Year) -> Text {
 
   most = limit else panic("only a limit can stop them")
   "{load} {aboard.kg(year)} kg, and {obstacle} takes {most} kg at most. {cure}."
+}
+
+// Only a street can be made into a ramp.
+table hill_cure(road: Road) -> Str {
+  :street          => "Try a ramp, or a gentler way up"
+  :ramp or :bridge => "Try a gentler way up, or a stop before it"
 }
 
 expect [0, 570, 3725].map(time_of_day) == ["8:00:00", "8:09:30", "9:02:05"]

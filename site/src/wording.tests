@@ -1,5 +1,4 @@
 import ./rules/morning { Morning }
-import ./rules/roads { Link }
 import ./rules/sketch { drawn_town, town_along }
 import ./rules/tools
 
@@ -20,7 +19,7 @@ test "a ramp is advised just when the ramp tool would make that hill gentler" {
     hill.lay(Link(foot, top), town.roads[Link(foot, top)])
     would_help = tools.apply(hill, :road(:ramp), [foot, top]).town.grade(foot, top) != grade
 
-    advice = explanation(trouble, morning.end().state.crew, town.year)
+    advice = explanation(town, trouble, morning.end().state)
     expect advice.contains("ramp") == would_help
     blamed.add(town.roads[Link(foot, top)].name)
   }

@@ -14,7 +14,7 @@ pub view Verdict() {
 
 view Problem(trouble: Trouble) {
   <h3>"They can't reach the {trouble.stop.title}"</h3>
-  <p>{wording.explanation(trouble, game.morning.end().state.crew, game.year)}</p>
+  <p>{wording.explanation(game.town, trouble, game.morning.end().state)}</p>
   if trouble.cause == :unbuilt {
     <button class="primary" on.click={editor.pick(:building(trouble.stop))}>
       "Build the {trouble.stop.title}"
