@@ -31,3 +31,13 @@ test "the page fits a phone, where two taps lay a street" {
 
   expect tab.texts(css("#coins")) == ["10 coins"]
 }
+
+test "on a phone that's held sideways, a swipe near the side scrolls, and builds nothing" {
+  tab = open_tab("/")
+  tab.resize(844, 390)
+  tab.finger_down(css(".stage"), 150.0, 270.0)
+  top = tab.bounding_box(css("#map")).y
+  tab.finger_move(css(".stage"), 150.0, 150.0)
+  tab.finger_up()
+  expect tab.bounding_box(css("#map")).y < top - 50.0 and tab.texts(css("#coins")) == ["12 coins"]
+}
