@@ -41,3 +41,18 @@ test "on a phone that's held sideways, a swipe near the side scrolls, and builds
   tab.finger_up()
   expect tab.bounding_box(css("#map")).y < top - 50.0 and tab.texts(css("#coins")) == ["12 coins"]
 }
+
+test "in any window, the whole map can be seen at once, with room beside it to scroll by" {
+  tab = open_tab("/")
+  for width in [320, 568, 667, 768, 860, 861, 932, 1440] {
+    for height in [320, 390, 600, 1024] {
+      tab.resize(width, height)
+      map = tab.bounding_box(css("#map"))
+      (spare_width, spare_height) = (F64(width) - map.width, F64(height) - map.height)
+      expect min(spare_width, spare_height) >= 0.0 and max(spare_width, spare_height) >= 60.0
+
+      // The pointer would miss its tile if the drawing didn't fill its box.
+      expect (map.height - map.width * 716.0 / 1080.0).abs() < 1.0
+    }
+  }
+}
