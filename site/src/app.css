@@ -43,6 +43,7 @@ aside {
 @media (max-width: 860px) {
   main { display: block; height: auto; }
   .valley { grid-template-rows: none; padding-inline: 8px; }
-  .stage { aspect-ratio: 1080 / 716; }
+  /* A finger on the map builds, so the map has to leave room to scroll by. */
+  .stage { width: 100%; max-height: 80svh; aspect-ratio: 1080 / 716; }
   aside { border-left: none; }
 }

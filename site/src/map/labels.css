@@ -13,6 +13,6 @@
 
 #trouble circle { fill: #d23f3130; stroke: #d23f31; stroke-width: 3; stroke-dasharray: 7 5; }
 
-@media (max-width: 520px) {
+@media (max-width: 520px), (max-height: 520px) {
   .name { font-size: 23px; stroke-width: 7; }
 }
