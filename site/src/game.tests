@@ -27,6 +27,15 @@ test "a building in hand is put down when the year changes" {
   }
 }
 
+test "so is one that another tab's new town has no use for" {
+  one = open_town(town_along(8, fine_town(8).0))
+  one.click("Move Observatory")
+  other = open_game()
+  for step in ["Album", "Start a new town", "Start again"] { other.click(step) }
+  player.click_tile(one, 11, 0)
+  expect one.count(css("#map [data-place]")) == 2
+}
+
 test "the town is still there after a reload" {
   tab = open_game()
   player.finish_first_town(tab)
