@@ -1,6 +1,7 @@
 // The tool in hand, and the gesture that's being made with it. Nothing is built until that ends.
 import ./game
 import ./map/layout { Point }
+import ./rules/family
 import ./rules/hex { Tile }
 import ./rules/tools { Tool }
 import ./rules/town { Refusal }
@@ -14,6 +15,9 @@ pub var tool = Tool.road(:street)
 pub var cursor: Tile? = none
 var gesture = Gesture.idle
 var last_refusal: Refusal? = none
+
+// A building that's in hand is one of this year's stops.
+tested claim if @tool is :building(place) { family.stops(game.year).has(place) }
 
 pub live path: List<Tile> = match @gesture {
   :idle => []
