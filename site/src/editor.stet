@@ -50,7 +50,13 @@ pub fn put_down() {
   pick(if @tool is :building(_) { :road(:street) } else { @tool })
 }
 
-// A step in the history may cross into a year that has no use for the building in hand.
+// Another year may have no use for the building in hand, and another tab can change the year.
+task follow_year {
+  restart on game.year
+
+  put_down()
+}
+
 pub fn undo() {
   put_down()
   game.undo()
