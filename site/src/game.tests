@@ -93,3 +93,16 @@ test "a saved town that overspends, crowds its buildings or misplaces one isn't 
   tab.reload()
   expect (text_of(tab, "#coins"), text_of(tab, "#star-count")) == ("12 coins", "★ 0")
 }
+
+const apology = "Your saved town couldn't be opened, so this is a new one."
+
+test "a player whose save is damaged is told, until they build, and its text is kept" {
+  damaged = first_version.first_bytes(100)
+  tab = open_game()
+  tab.store(:local, "seven-on-one-bicycle", damaged)
+  tab.reload()
+  expect text_of(tab, ".alert") == apology
+  drag(tab, [(3, 6), (4, 6)])
+  expect tab.count(css(".alert")) == 0
+  expect tab.stored(:local, "seven-on-one-bicycle.unread") == damaged
+}
