@@ -106,3 +106,28 @@ test "a player whose save is damaged is told, until they build, and its text is 
   expect tab.count(css(".alert")) == 0
   expect tab.stored(:local, "seven-on-one-bicycle.unread") == damaged
 }
+
+test "whatever is saved, the player gets their town or is told that they haven't" {
+  tab = test_tabs.open_tab("/")
+  expect tab.count(css(".alert")) == 0
+
+  var texts: List<Text> = [first_version, "null", "[]"]
+  for size in 1..first_version.size by 97 { texts.push(first_version.first_bytes(size)) }
+  for (good, other) in [
+    (`"year":2`, `"year":9`),
+    (`"year":2`, `"year":1`),
+    (`"ramp"`, `"tunnel"`),
+    (`["nursery",56]`, `["nursery",68]`),
+    (`[[1,659]]`, `[[9,659]]`),
+    (`[[1,659]]`, `[[1,660]]`),
+  ] {
+    texts.push(first_version.replace(good, other))
+  }
+
+  for text in texts {
+    tab.store(:local, "seven-on-one-bicycle", text)
+    tab.reload()
+    is_theirs = text_of(tab, "#verdict h3") == "Everyone is there by 8:12:35"
+    expect text_of(tab, ".alert") == if is_theirs { "" } else { apology }
+  }
+}
