@@ -15,6 +15,7 @@ main {
 
 header { display: flex; flex-wrap: wrap; gap: 6px; align-items: center; }
 header hgroup { margin-right: auto; }
+header .alert { flex-basis: 100%; }
 hgroup p { color: #5d5348; font-size: 14px; line-height: 1.4; }
 h1 { font-size: clamp(1.5rem, 2.3vw, 2.1rem); letter-spacing: -0.01em; }
 h1 i { color: var(--primary-text); font-weight: 400; }

@@ -30,6 +30,11 @@ view Page() {
         </hgroup>
         <HelpButton/>
         <AlbumButton/>
+        if game.is_save_unreadable {
+          <p class="alert warning" role="alert">
+            "Your saved town couldn't be opened, so this is a new one."
+          </p>
+        }
       </header>
       <div class="stage"><ValleyMap/></div>
       <Toolbar/>

@@ -10,6 +10,7 @@ var history = History<Progress>.new()
 // If another tab changes the game, undoing a step here would erase its work.
 live saved = storage.slot("seven-on-one-bicycle", Progress(), on.outside_change: @history.clear())
 
+pub live is_save_unreadable = @saved.is_unreadable
 pub live town = @saved.value.town
 pub live times = @saved.value.times
 pub live year = @town.year
