@@ -15,6 +15,9 @@ import ./rules/family { last_year }
 import ./rules/story
 import ./toolbar { Toolbar }
 
+// Nothing on the page starts a new town without asking.
+claim before game.start_over() { dialog.confirm returned true }
+
 view Page() {
   var listener = shortcuts.Listener()
 

@@ -6,7 +6,8 @@ import ./playback
 
 pub type Action = street | ramp | bridge | remove | ride | undo | redo | cancel | help
 
-pub const all: List<Command<Action>> = [
+// As a constant, this would keep the claim in app.stet from being proved.
+pub live all: List<Command<Action>> = [
   Command { id: :street, label: "Street", keys: "1" },
   Command { id: :ramp, label: "Ramp", keys: "2" },
   Command { id: :bridge, label: "Bridge", keys: "3" },
