@@ -11,10 +11,22 @@ It's written in Stet, whose pages are experimental. This one has only been tried
     stet prove
     stet test
 
+## Questions for the owner
+
+1. **Should the last year keep its best time?** Finishing it again replaces the album's time even
+   with a slower one, which can cost stars. Undo brings them back, but not after a reload.
+2. **Should a save that breaks a rule be mended?** Today one bad road or building costs the whole
+   town and its album, so a change to the land, a site's rule or a budget could end players' games.
+   The page could keep the year, the album and whatever still fits.
+3. **Are the limits, times and road rules below what you meant?** The brief gives none. The proofs
+   hold the game to them, but can't say that they're the right ones.
+
 ## How to play
 
 - Press **Build** beside a stop, and click a glowing tile. Buildings are free, and free to move.
-- Drag across the map to lay a road, or click its two ends. **Remove** gives every coin back.
+- Drag across the map to lay a road, or click its two ends. Dragging back takes it back.
+- **Remove** takes the building or piece of road that you click, or the roads that you drag along,
+  and gives every coin back. A click on a junction takes all its roads. A drag spares buildings.
 - Press **Ride** to watch the trip. Any trip earns a star and opens the next year, and a quick one
   earns three. If there's no trip, the page names a stop and says what's in the way.
 - The arrow keys and Enter work on the map too. The town is saved in your browser.
@@ -41,8 +53,8 @@ seconds, a sharp corner 12 and a U-turn 30. A stop takes 20.
 
 A piece of road joins two tiles that touch, and never enters woods or wheat. A street, for 1 coin,
 climbs up to three terraces, and a ramp, for 3, climbs two to six. A piece that touches water has to
-be a bridge, for 3, which climbs as a street does. A building needs land that suits it, and can't
-stand on or beside home or another building.
+be a bridge, for 3, which climbs as a street does and can't be made a ramp. A building needs land
+that suits it, and can't stand on or beside home or another building.
 
 Where the brief is silent, this is what was decided:
 
@@ -76,14 +88,17 @@ These hold for every town and every year. The claims are in [site/src/rules](sit
   rider who's alone can take them all. (bicycle.stet)
 - **The town never overspends,** and its roads and buildings keep the rules for where they may go.
   One that keeps them, and can be paid for, is never refused. (town.stet, roads.stet)
-- **A tool changes just what it's used on,** and leaves every other road and building, and the year,
-  alone. Removing a road gives back its whole price. (tools.stet, town.stet)
+- **A tool changes just the tiles that it's given,** and leaves every other road and building, and
+  the year, alone. Which tiles a click or a drag gives it is only tested. Removing a road gives back
+  its whole price. (tools.stet, town.stet)
+- **A road tool complains if a piece can't be built as asked,** and only then. (tools.stet)
 - **A year can be finished if it has a trip,** and not otherwise. The album then has the quickest
   trip's time for that year, even if it had another, and the other years' times and all that's built
   stay as they were. Stars go by that year's targets. (story.stet)
 
-The proofs stop at the rules. They don't say that the page passes a rule the right town or year, or
-draws its answer.
+One thing is proved of the page itself: **it starts over only after the player has said yes**
+(app.stet). Otherwise the proofs stop at the rules. They don't say that the page passes a rule the
+right town or year, or draws its answer.
 
 ## What's only tested
 
@@ -92,7 +107,8 @@ draws its answer.
 - That every year can earn three stars on its coins.
 - Which unreachable stop is named first. That the ride halts as near to it as any can, with the
   lightest load, and that the hill or corner that's blamed leads toward it.
-- The path that a gesture makes, and which reason is given for a refusal.
+- The path that a gesture makes, which is tried on every piece of road that the valley can take.
+- Which reason is given for a refusal, and that a ramp is advised only where one can be built.
 - All that the page draws and does: the wording, signs, playback, gestures, keys, album, Undo and
   saving. A game that the first version saved has to go on opening.
 
@@ -102,13 +118,15 @@ three-star towns, with hundreds of generated ones, and with two that are drawn o
 
 ## What's checked as it runs
 
-A saved town is loaded only if it keeps the rules for coins, roads and buildings, and otherwise a
-new game opens. The times in a saved album are taken on trust.
+A saved town is loaded only if it keeps the rules for coins, roads and buildings. Otherwise a new
+game opens, and the page says so. When that game is first saved, the old text is kept in the
+browser, under `seven-on-one-bicycle.unread`. The times in a saved album are taken on trust.
 
 ## The code
 
 In site/src, rules/ has no vars or views. game.stet, editor.stet and playback.stet hold the state,
-map/ draws the valley, and panel/ draws what's beside it. The lemmas are in rules/proofs.
+stroke.stet turns a click or a drag into tiles, map/ draws the valley, and panel/ draws what's
+beside it. The lemmas are in rules/proofs.
 
 The page uses Stet's look, icons, dialog, tooltips, shortcuts and extra/undo. It leaves these parts:
 
