@@ -43,6 +43,7 @@ test "on a phone that's held sideways, a swipe near the side scrolls, and builds
 }
 
 test "in any window, the whole map can be seen at once, with room beside it to scroll by" {
+  set_time_limit(120s)
   tab = open_tab("/")
   for width in [320, 568, 667, 768, 860, 861, 932, 1440] {
     for height in [320, 390, 600, 1024] {

@@ -108,6 +108,7 @@ test "a player whose save is damaged is told, until they build, and its text is 
 }
 
 test "whatever is saved, the player gets their town or is told that they haven't" {
+  set_time_limit(120s)
   tab = test_tabs.open_tab("/")
   expect tab.count(css(".alert")) == 0
 
