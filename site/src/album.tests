@@ -1,4 +1,4 @@
-import test_tabs { css }
+import test_tabs { BrowserTab, css }
 import ./player { build, drag, finish_first_town, open_game, open_town, text_of }
 import ./rules/sketch { fine_town, town_along }
 
@@ -53,8 +53,49 @@ test "each year's stars go by its own targets, and rebuilding leaves the album a
   expect text_of(tab, "#star-count") == "★ 15" and tab.is_visible("The family album")
 }
 
-test "finishing the last year again replaces its time, even with a slower one" {
-  tab = open_town(town_along(8, fine_town(8).0), times: [600; 8])
+// Finishes the last year in 8:18:06, and then moves the Observatory to where it takes 8:20:14.
+fn try_a_slower_site() -> BrowserTab {
+  tab = open_town(town_along(8, fine_town(8).0))
   tab.click("Finish the album")
-  expect tab.texts(css(".result")) == List<Text>.filled(7, "8:10:00 ★★★") + ["8:18:06 ★★★"]
+  expect text_of(tab, ".result") == "8:18:06 ★★★"
+  tab.click("Back to town")
+  drag(tab, [(10, 1), (11, 0)])
+  tab.click("Move Observatory")
+  player.click_tile(tab, 11, 0)
+  expect text_of(tab, "#verdict h3") == "Everyone is there by 8:20:14"
+  expect text_of(tab, "#verdict .stars") == "★★☆"
+  tab
+}
+
+test "finishing the last year again with a slower trip opens the album, and keeps its time" {
+  tab = try_a_slower_site()
+  tab.click("Finish the album")
+  expect text_of(tab, ".result") == "8:18:06 ★★★"
+  tab.reload()
+  tab.click("Album")
+  expect text_of(tab, ".result") == "8:18:06 ★★★"
+}
+
+test "a slower finish isn't a step for Undo" {
+  tab = try_a_slower_site()
+  for step in ["Finish the album", "Back to town", "Undo", "Album"] { tab.click(step) }
+  expect tab.attribute(css("#map [data-place=observatory]"), "transform")
+    == "translate(871.0 114.0)"
+  expect text_of(tab, ".result") == "8:18:06 ★★★"
+}
+
+test "nor is one that only equals the album's time" {
+  tab = open_town(town_along(8, fine_town(8).0), times: [1086; 8])
+  tab.click("Finish the album")
+  tab.click("Back to town")
+  expect tab.is_disabled("Undo")
+}
+
+test "a quicker finish replaces the album's time, and Undo brings that back" {
+  tab = open_town(town_along(8, fine_town(8).0), times: [600, 600, 600, 600, 600, 600, 600, 1214])
+  earlier = List<Text>.filled(7, "8:10:00 ★★★")
+  tab.click("Finish the album")
+  expect tab.texts(css(".result")) == earlier + ["8:18:06 ★★★"]
+  for step in ["Back to town", "Undo", "Album"] { tab.click(step) }
+  expect tab.texts(css(".result")) == earlier + ["8:20:14 ★★☆"]
 }
