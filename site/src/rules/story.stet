@@ -68,6 +68,13 @@ pub fn Progress.finish_year(edit self) {
     }
   }
 
+  // Finishing never makes a time in the album slower, or takes a star away.
+  claim every year, before in old @times {
+    @times.get(year) is some(after)
+      and after <= before
+      and chapter(year).stars(after) >= chapter(year).stars(before)
+  }
+
   claim every year: Year {
     year == old @town.year or @times.get(year) == old @times.get(year)
   }
