@@ -13,12 +13,10 @@ It's written in Stet, whose pages are experimental. This one has only been tried
 
 ## Questions for the owner
 
-1. **Should the last year keep its best time?** Finishing it again replaces the album's time even
-   with a slower one, which can cost stars. Undo brings them back, but not after a reload.
-2. **Should a save that breaks a rule be mended?** Today one bad road or building costs the whole
+1. **Should a save that breaks a rule be mended?** Today one bad road or building costs the whole
    town and its album, so a change to the land, a site's rule or a budget could end players' games.
    The page could keep the year, the album and whatever still fits.
-3. **Are the limits, times and road rules below what you meant?** The brief gives none. The proofs
+2. **Are the limits, times and road rules below what you meant?** The brief gives none. The proofs
    hold the game to them, but can't say that they're the right ones.
 
 ## How to play
@@ -29,6 +27,8 @@ It's written in Stet, whose pages are experimental. This one has only been tried
   and gives every coin back. A click on a junction takes all its roads. A drag spares buildings.
 - Press **Ride** to watch the trip. Any trip earns a star and opens the next year, and a quick one
   earns three. If there's no trip, the page names a stop and says what's in the way.
+- The last year can be finished again, and the album keeps its quickest time. An equal or slower
+  trip opens the album, changes nothing, and adds no step to Undo.
 - The arrow keys and Enter work on the map too. The town is saved in your browser.
 
 ## The rules
@@ -93,8 +93,9 @@ These hold for every town and every year. The claims are in [site/src/rules](sit
   its whole price. (tools.stet, town.stet)
 - **A road tool complains if a piece can't be built as asked,** and only then. (tools.stet)
 - **A year can be finished if it has a trip,** and not otherwise. The album then has the quickest
-  trip's time for that year, even if it had another, and the other years' times and all that's built
-  stay as they were. Stars go by that year's targets. (story.stet)
+  trip's time for that year, unless it already had a quicker one, and the other years' times and all
+  that's built stay as they were. Stars go by that year's targets. (story.stet)
+- **Finishing a year never makes a time in the album slower,** or takes a star away. (story.stet)
 
 One thing is proved of the page itself: **it starts over only after the player has said yes**
 (app.stet). Otherwise the proofs stop at the rules. They don't say that the page passes a rule the

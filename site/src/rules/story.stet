@@ -50,7 +50,7 @@ pub Progress is Json
 
 pub fn Progress.new() -> Progress { Progress { town: first_town() } }
 
-// The last year can be finished again and again, and its latest time is the one that counts.
+// The last year can be finished again and again, and its quickest time is the one that counts.
 pub fn Progress.finish_year(edit self) {
   spec has_trip = any points: List<ride.Waypoint> { ride.is_trip(old @town, points) }
   claim if has_trip {
@@ -59,12 +59,15 @@ pub fn Progress.finish_year(edit self) {
     identical(self, old self)
   }
 
-  // The album gets the quickest trip's time, whatever it held for this year.
+  // The album gets the quickest trip's time, unless it has a quicker one for this year.
   claim if has_trip {
     any points: List<ride.Waypoint> {
       plan.is_quickest_trip(old @town, points)
         and @times.get(old @town.year) is some(seconds)
-        and seconds == plan.end_of(points).clock
+        and seconds == match old @times.get(old @town.year) {
+          some(best) => min(best, plan.end_of(points).clock)
+          none => plan.end_of(points).clock
+        }
     }
   }
 
@@ -83,7 +86,8 @@ pub fn Progress.finish_year(edit self) {
 
   morning = Morning(@town)
   if morning.trouble is not none { return }
-  @times[@town.year] = u32(morning.end().clock)
+  seconds = u32(morning.end().clock)
+  @times[@town.year] = min(seconds, @times.get(@town.year) else seconds)
   @town.grow_older()
 }
 

@@ -17,13 +17,13 @@ test "a year can't be finished without a trip" {
   expect progress == Progress()
 }
 
-test "when the last year is finished again, the latest time counts, slower or quicker" {
-  (directions, seconds) = fine_town(last_year)
-  var progress = Progress { town: town_along(last_year, directions) }
+test "when the last year is finished again, the quicker time counts" {
+  (before, after) = each((600, 600), (1085, 1085), (1086, 1086), (1087, 1086), (2000, 1086))
+  var progress = Progress { town: town_along(last_year, fine_town(last_year).0) }
   progress.times[7] = 999
-  progress.times[8] = each(600, 2000)
+  progress.times[8] = u32(before)
   progress.finish_year()
-  expect progress.town.year == 8 and progress.times.values() == [999, u32(seconds)]
+  expect progress.town.year == 8 and progress.times.values() == [999, u32(after)]
 }
 
 test "each year has its own coins and targets" {
