@@ -28,7 +28,8 @@ It's written in Stet, whose pages are experimental. This one has only been tried
 - Press **Ride** to watch the trip. Any trip earns a star and opens the next year, and a quick one
   earns three. If there's no trip, the page names a stop and says what's in the way.
 - The last year can be finished again, and the album keeps its quickest time. An equal or slower
-  trip opens the album, changes nothing, and adds no step to Undo.
+  trip opens the album, changes nothing, and adds no step to Undo. While the trip on the map is
+  slower than the album's, the verdict gives your best time too.
 - The arrow keys and Enter work on the map too. The town is saved in your browser.
 
 ## The rules

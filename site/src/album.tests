@@ -1,5 +1,6 @@
 import test_tabs { BrowserTab, css }
 import ./player { build, drag, finish_first_town, open_game, open_town, text_of }
+import ./rules/family { Year }
 import ./rules/sketch { fine_town, town_along }
 
 with test_tabs
@@ -64,6 +65,7 @@ fn try_a_slower_site() -> BrowserTab {
   player.click_tile(tab, 11, 0)
   expect text_of(tab, "#verdict h3") == "Everyone is there by 8:20:14"
   expect text_of(tab, "#verdict .stars") == "★★☆"
+  expect text_of(tab, "#verdict #best") == "Your best is 8:18:06."
   tab
 }
 
@@ -81,7 +83,7 @@ test "a slower finish isn't a step for Undo" {
   for step in ["Finish the album", "Back to town", "Undo", "Album"] { tab.click(step) }
   expect tab.attribute(css("#map [data-place=observatory]"), "transform")
     == "translate(871.0 114.0)"
-  expect text_of(tab, ".result") == "8:18:06 ★★★"
+  expect text_of(tab, ".result") == "8:18:06 ★★★" and text_of(tab, "#best") == ""
 }
 
 test "nor is one that only equals the album's time" {
@@ -94,8 +96,21 @@ test "nor is one that only equals the album's time" {
 test "a quicker finish replaces the album's time, and Undo brings that back" {
   tab = open_town(town_along(8, fine_town(8).0), times: [600, 600, 600, 600, 600, 600, 600, 1214])
   earlier = List<Text>.filled(7, "8:10:00 ★★★")
+  expect text_of(tab, "#best") == ""
   tab.click("Finish the album")
   expect tab.texts(css(".result")) == earlier + ["8:18:06 ★★★"]
   for step in ["Back to town", "Undo", "Album"] { tab.click(step) }
   expect tab.texts(css(".result")) == earlier + ["8:20:14 ★★☆"]
+}
+
+test "the verdict gives this year's best time only while the trip is slower" {
+  (year, times, best) = each<(Year, List<u32>, Str)>(
+    (8, [600, 600, 600, 600, 600, 600, 600, 1085], "Your best is 8:18:05."),
+    (8, [600, 600, 600, 600, 600, 600, 600, 1086], ""),
+    (8, [600, 600, 600, 600, 600, 600, 600], ""),
+    (2, [600], ""),
+  )
+
+  tab = open_town(town_along(year, fine_town(year).0), times: times)
+  expect tab.count(css("#verdict.works")) == 1 and text_of(tab, "#best") == best
 }

@@ -37,6 +37,9 @@ view Success() {
     <Stars count={@stars}/>
   </div>
   <p>{wording.encouragement(game.chapter, @stars)}</p>
+  if game.times.get(game.year) is some(best) and best < @seconds {
+    <p id="best">"Your best is {wording.time_of_day(best)}."</p>
+  }
   <button class="primary" on.click={finish_year()}>
     if game.year == last_year { "Finish the album" } else { "On to year {game.year + 1}" }
   </button>
