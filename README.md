@@ -24,13 +24,17 @@ It's written in Stet, whose pages are experimental. This one has only been tried
 - Press **Build** beside a stop, and click a glowing tile. Buildings are free, and free to move.
 - Drag across the map to lay a road, or click its two ends. Dragging back takes it back.
 - **Remove** takes the building or piece of road that you click, or the roads that you drag along,
-  and gives every coin back. A click on a junction takes all its roads. A drag spares buildings.
+  and gives every coin back. A click on a junction takes all its roads. A drag spares buildings,
+  and takes a road that's hidden behind one.
+- A click on a building is one on any part that's painted, or on its tile's bare ground. Its shadow
+  and its name don't count. A round sign in front of it takes the click, and a yellow one doesn't.
 - Press **Ride** to watch the trip. Any trip earns a star and opens the next year, and a quick one
   earns three. If there's no trip, the page names a stop and says what's in the way.
 - The last year can be finished again, and the album keeps its quickest time. An equal or slower
   trip opens the album, changes nothing, and adds no step to Undo. While the trip on the map is
   slower than the album's, the verdict gives your best time too.
-- The arrow keys and Enter work on the map too. The town is saved in your browser.
+- Only the main mouse button builds or removes. The arrow keys work on the map too, and Enter acts
+  on the tile under the cursor. The town is saved in your browser.
 
 ## The rules
 

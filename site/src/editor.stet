@@ -6,7 +6,7 @@ import ./rules/hex { Tile }
 import ./rules/tools { Tool }
 import ./rules/town { Refusal }
 import ./rules/valley
-import ./stroke { Stroke }
+import ./stroke { Stroke, Target }
 
 // After a click with a road tool, the player is aiming from that tile, and a second click builds.
 type Gesture = idle | dragging(Stroke) | aiming(Tile)
@@ -67,12 +67,12 @@ pub fn redo() {
   game.redo()
 }
 
-pub fn press(point: Point) {
+pub fn press(point: Point, target: Target) {
   @cursor = layout.tile_at(point)
   @gesture = match @gesture {
     :aiming(from) if @cursor is none or @cursor == from => :idle
     :aiming(_) => :dragging(stroke.carry_on(@path, point))
-    else => :dragging(stroke.begin(game.town, @tool, point) else return cancel())
+    else => :dragging(stroke.begin(game.town, @tool, point, target: target) else return cancel())
   }
 
   @last_refusal = none
@@ -100,9 +100,10 @@ pub fn move_cursor(across: Int, down: Int) {
   @cursor = hex.at(hex.column(from) + across, hex.row(from) + down) else from
 }
 
+// The keyboard works on the tile itself, whatever is drawn in front of it.
 pub fn click_cursor() {
   point = layout.center(@cursor else return move_cursor(0, 0))
-  press(point)
+  press(point, :ground)
   release(point)
 }
 

@@ -1,6 +1,5 @@
 // Follows the pointer from a press to its release, to find the tiles that a tool is used on.
 import ./map/layout { Point }
-import ./rules/bicycle
 import ./rules/hex { Tile }
 import ./rules/roads { Link }
 import ./rules/tools { Tool }
@@ -11,43 +10,43 @@ const drag_reach = 33.0
 const road_reach = 18.0
 const click_slack = 12.0
 
+// What's drawn in front at the point that's pressed. Roads count as ground.
+pub type Target = sign(Link) | building(Tile) | ground
+
 // `holds_road` means that the first two tiles are the ends of a piece of road that was pressed.
+// `hidden_road` is a piece whose middle is behind the building that was pressed.
 pub type Stroke {
   tiles: List<Tile>,
   began: Point,
   holds_road: Bool = false,
+  hidden_road: Link? = none,
   has_moved: Bool = false,
   has_left_tile: Bool = false,
 }
 
 // A press goes to what's drawn in front: a sign, then a building, then a road, and then the ground.
 // Returns none if there's nothing at this point to use the tool on.
-pub fn begin(town: Town, tool: Tool, point: Point) -> Stroke? {
-  if tool == :bulldozer and building_at(town, point) is some(site) {
-    return Stroke { tiles: [site], began: point }
+pub fn begin(town: Town, tool: Tool, point: Point, target: Target = :ground) -> Stroke? {
+  match (tool, target, road_at(town, point)) {
+    (:bulldozer, :sign(link), _) => hold(link, point)
+    (:bulldozer, :building(site), hidden_road) => Stroke {
+      tiles: [site],
+      began: point,
+      hidden_road,
+    }
+    (:bulldozer | :road(:ramp), _, some(link)) => hold(link, point)
+    else => Stroke { tiles: [try layout.tile_at(point)], began: point }
   }
+}
 
-  if tool is :bulldozer | :road(:ramp) and road_at(town, point) is some(link) {
-    ends = [link.first, link.second].sorted_by(end => -layout.center(end).distance(point))
-    return Stroke { tiles: ends, began: point, holds_road: true }
-  }
-
-  Stroke { tiles: [try layout.tile_at(point)], began: point }
+fn hold(link: Link, point: Point) -> Stroke {
+  ends = [link.first, link.second].sorted_by(end => -layout.center(end).distance(point))
+  Stroke { tiles: ends, began: point, holds_road: true }
 }
 
 // The second of two clicks carries on from the path that was aimed.
 pub fn carry_on(take aimed: List<Tile>, point: Point) -> Stroke {
   Stroke { tiles: aimed, began: point }
-}
-
-fn building_at(town: Town, point: Point) -> Tile? {
-  is_on_sign = town.roads.any((link, road) => {
-    road.steepness(link) > bicycle.gentle_grade
-      and middle(link).distance(point) <= layout.sign_radius
-  })
-
-  if is_on_sign { return none }
-  town.sites.values().first_where(site => layout.is_on_building(site, point))
 }
 
 // The piece of road whose middle is nearest, if that's within reach.
@@ -58,6 +57,12 @@ fn road_at(town: Town, point: Point) -> Link? {
 }
 
 fn middle(link: Link) -> Point { layout.midpoint(link.first, link.second) }
+
+// Roads meet at about 60°, so a move within 30° of one, either way, is along that one.
+fn runs_along(link: Link, from: Point, to: Point) -> Bool {
+  bearing = layout.center(link.first).degrees_to(layout.center(link.second))
+  ((from.degrees_to(to) - bearing) / 360.0 * layout.full_turn).sin().abs() <= 0.5
+}
 
 // The bulldozer clears a path of one tile, which mustn't happen to a drag that's been taken back.
 pub fn Stroke.path(self, tool: Tool) -> List<Tile> {
@@ -78,7 +83,14 @@ pub fn Stroke.end(edit self, point: Point) { @drag_to(point, layout.tile_at(poin
 // Any tiles that a quick pointer skipped are filled in, as if it had gone through each.
 fn Stroke.drag_to(edit self, point: Point, tile: Tile?) {
   if point.distance(@began) > click_slack { @has_moved = true }
-  if @has_moved and tile is some(reached) {
+  if not @has_moved { return }
+
+  // A drag along a hidden road is meant for that road, and not for the building in front of it.
+  if not @has_left_tile and @hidden_road is some(link) and runs_along(link, @began, point) {
+    self = Stroke { ..hold(link, @began), has_moved: true }
+  }
+
+  if tile is some(reached) {
     for next in hex.line(@tiles[@tiles.size - 1], reached) { @step_to(next) }
   }
 }

@@ -1,10 +1,11 @@
 import ./rules/places { Place }
 import ./rules/roads { Link, Road }
 import ./rules/sketch { at }
+import ./rules/valley
 
 // Presses at the first point, moves through the others, and lets go at the last.
-fn after_stroke(town: Town, tool: Tool, points: [Point]) -> Town {
-  var drag = begin(town, tool, points[0]) else return town
+fn after_stroke(town: Town, tool: Tool, points: [Point], target: Target = :ground) -> Town {
+  var drag = begin(town, tool, points[0], target: target) else return town
   for point in points[1..] { drag.move(point) }
   drag.end(points[points.size - 1])
   tools.apply(town, tool, drag.path(tool)).town
@@ -66,19 +67,29 @@ test "a click near the middle of a road works on that piece alone" {
   }
 }
 
-test "a click on a building removes just that, unless a sign stands in front of it" {
+test "a click on a building removes just that, even if the hand shakes" {
   for (from, to) in pieces() {
     town = town_around(from, to)
     if town.place_at(to) is none { continue }
-    signs = town.roads.filter((link, road) => road.steepness(link) > 4).keys()
-    for (x, y) in [(0.0, 0.0), (15.0, -20.0), (-15.0, -20.0), (10.0, -35.0), (0.0, -46.0)] {
+    without = tools.apply(town, :bulldozer, [to]).town
+    for (x, y) in [
+      (0.0, 0.0), (15.0, -20.0), (-15.0, -20.0), (10.0, -35.0), (0.0, -46.0), (28.0, -8.0),
+    ] {
       point = layout.center(to).plus(x, y)
-      sign = signs.first_where(link => {
-        layout.midpoint(link.first, link.second).distance(point) <= 14.0
-      })
+      for points in [[point, point], [point, point.plus(6.0, -9.0)]] {
+        expect after_stroke(town, :bulldozer, points, target: :building(to)) == without
+      }
+    }
+  }
+}
 
-      meant: List<Tile> = if sign is some(link) { [link.first, link.second] } else { [to] }
-      expect after_stroke(town, :bulldozer, [point]) == tools.apply(town, :bulldozer, meant).town
+test "a click on a sign removes just its road, however large the sign is drawn" {
+  for (from, to) in pieces() {
+    town = town_around(from, to)
+    for (x, y) in on_a_sign {
+      point = layout.midpoint(from, to).plus(x * 1.8, y * 1.8)
+      expect after_stroke(town, :bulldozer, [point], target: :sign(Link(from, to)))
+        == tools.apply(town, :bulldozer, [from, to]).town
     }
   }
 }
@@ -94,14 +105,29 @@ test "a press at a tile's center, where the keyboard presses, is on that tile" {
   }
 }
 
-test "a drag along one piece of road, from its middle, works on that piece alone" {
+test "a drag along one piece of road, from its middle, works on that piece alone, hidden or not" {
   for (from, to) in pieces() {
     town = town_around(from, to)
     for shares in [[0.4, 0.5, 0.7], [0.4, 0.7, 1.0], [0.4, 0.2, 0.0], [0.4, 1.0, 0.0]] {
       points = shares.map(share => layout.center(from).toward(layout.center(to), share))
       for tool in piece_tools {
-        expect after_stroke(town, tool, points) == tools.apply(town, tool, [from, to]).town
+        meant = tools.apply(town, tool, [from, to]).town
+        for target in [Target.ground, :building(from), :building(to)] {
+          expect after_stroke(town, tool, points, target: target) == meant
+        }
       }
+    }
+  }
+}
+
+test "a drag from a building along one road spares another that's hidden behind the building" {
+  for (from, to) in pieces() {
+    (town, foot) = (town_around(from, to), layout.center(to))
+    for side in [-10.0, 10.0] {
+      if hex.row(from) != hex.row(to) or valley.height(from) != valley.height(to) { continue }
+      points = [foot.plus(side, -20.0), layout.center(from)]
+      expect after_stroke(town, :bulldozer, points, target: :building(to))
+        == tools.apply(town, :bulldozer, [from, to]).town
     }
   }
 }

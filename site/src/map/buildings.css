@@ -1,5 +1,5 @@
 .building { stroke: var(--ink); stroke-width: 1.2; stroke-linejoin: round; stroke-linecap: round; }
-.shadow { fill: #23401f30; stroke: none; }
+.shadow { fill: #23401f30; stroke: none; pointer-events: none; }
 
 .plaster { fill: #fff1d6; }
 .white { fill: #fffdf8; }

@@ -10,9 +10,6 @@ pub const half_width = 39.0
 pub const half_height = 38.0
 pub const terrace_height = 9.0
 
-// A slope's round sign stands at the middle of its road.
-pub const sign_radius = 14.0
-
 pub const full_turn = 6.283185307179586
 
 const origin = Point { x: 52.0, y: 136.0 }
@@ -55,11 +52,4 @@ pub fn tile_at(point: Point, reach: F64 = 46.0) -> Tile? {
   }
 
   if center(nearest).distance(point) <= reach { nearest } else { none }
-}
-
-// Whether a point is in the box that a building on this tile roughly fills. It's narrow enough to
-// leave the middles of the tile's own roads clear.
-pub fn is_on_building(site: Tile, point: Point) -> Bool {
-  foot = center(site)
-  (point.x - foot.x).abs() <= 18.0 and foot.y - 50.0 <= point.y <= foot.y
 }

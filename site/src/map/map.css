@@ -9,5 +9,9 @@ svg {
   user-select: none;
 }
 
+/* A press goes through everything but a building or a round sign. */
+#map > :global(*) { pointer-events: none; }
+#map > :global([data-place]), #map > :global(.slope) { pointer-events: auto; }
+
 #traffic { pointer-events: none; will-change: transform; }
 svg:focus:not(:focus-visible) { outline: none; }

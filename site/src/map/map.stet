@@ -1,5 +1,6 @@
 // The picture of the valley, in layers from back to front.
 import ../editor
+import ../stroke { Target }
 import ../wording
 import ./guides
 import ./labels
@@ -32,6 +33,9 @@ pub view ValleyMap() {
   // Only the pointer that began a drag can carry it on, so a stray finger builds nothing.
   var held_pointer: Int? = none
 
+  // A building or a sign hears a press just before the map does, and leaves word of it here.
+  var pressed = Target.ground
+
   fn is_stray(event: PointerEvent) -> Bool { @held_pointer is some(id) and id != event.id }
 
   <svg
@@ -42,9 +46,10 @@ pub view ValleyMap() {
     tabindex="0"
     on.keydown={press_key(event)}
     on.pointerdown={
+      target = replace(edit @pressed, :ground)
       if event.button != 0 or is_stray(event) { return }
       @held_pointer = event.id
-      editor.press(point_of(event))
+      editor.press(point_of(event), target)
     }
     on.pointermove={if not is_stray(event) { editor.move(point_of(event)) }}
     on.pointerup={
@@ -64,10 +69,10 @@ pub view ValleyMap() {
     <guides.Cursor/>
     <streets.Roads town={editor.draft}/>
     <traffic.Route/>
-    <Scenery town={editor.draft}/>
+    <Scenery town={editor.draft} on.press_building={@pressed = :building(value)}/>
     <labels.TroubleMark/>
     <labels.Names town={editor.draft}/>
-    <streets.Signs town={editor.draft}/>
+    <streets.Signs town={editor.draft} on.press_sign={@pressed = :sign(value)}/>
   </svg>
 
   // The bicycle has a layer of its own, so that the valley isn't painted again for each frame.

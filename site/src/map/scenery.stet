@@ -17,7 +17,7 @@ fn has_cottage(town: Town, paved: Set<Tile>, tile: Tile) -> Bool {
     and hex.neighbors(tile).any(next => paved.has(next))
 }
 
-pub view Scenery(town: Town) {
+pub view Scenery(town: Town, on.press_building: Tile) {
   live paved = Set.of(town.roads.keys().flat_map(link => [link.first, link.second]))
 
   for tile in 0..hex.tile_count {
@@ -33,6 +33,7 @@ pub view Scenery(town: Town) {
         data-place={place.name}
         transform={doorstep}
         opacity={if is_outgrown { 0.55 } else { 1.0 }}
+        on.pointerdown={on.press_building(tile)}
       >
         <buildings.Building place={place}/>
       </g>

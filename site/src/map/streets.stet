@@ -6,6 +6,7 @@ import ../rules/town { Town }
 import ./layout { Point }
 
 const ramp_swing = 9.0
+const sign_radius = 14.0
 
 // A point on the road, `share` of the way along. A ramp winds from side to side.
 pub fn point_along(road: Road, from: Tile, to: Tile, share: F64) -> Point {
@@ -47,13 +48,13 @@ pub view Roads(town: Town) {
 // A slope's sign has an arrow that points uphill, at `degrees` clockwise from the east.
 data Sign { at: Point, kg: Int, degrees: F64 = 0.0 }
 
-fn slope_signs(town: Town) -> List<Sign> {
-  var signs = List<Sign>()
+fn slope_signs(town: Town) -> Map<Link, Sign> {
+  var signs = Map<Link, Sign>()
   for link, road in town.roads {
     kg = bicycle.climb_limit(road.steepness(link)) else continue
     at = layout.midpoint(link.first, link.second)
     top = if road.grade(link.first, link.second) > 0 { link.second } else { link.first }
-    signs.push(Sign { at, kg, degrees: at.degrees_to(layout.center(top)) })
+    signs[link] = Sign { at, kg, degrees: at.degrees_to(layout.center(top)) }
   }
 
   signs
@@ -76,11 +77,11 @@ fn corner_signs(town: Town) -> List<Sign> {
   signs
 }
 
-pub view Signs(town: Town) {
-  for i, sign in slope_signs(town) key i {
-    <g class="sign slope" transform={sign.at.translation()}>
+pub view Signs(town: Town, on.press_sign: Link) {
+  for link, sign in slope_signs(town) {
+    <g class="sign slope" transform={sign.at.translation()} on.pointerdown={on.press_sign(link)}>
       <path d="M 23 0 L 10 -10 V 10 Z" transform="rotate({sign.degrees})"/>
-      <circle r={layout.sign_radius}/>
+      <circle r={sign_radius}/>
       <text y="4">"{sign.kg}"</text>
     </g>
   }
