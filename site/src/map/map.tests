@@ -1,7 +1,9 @@
 import test_tabs { BrowserTab, css }
 import ../player { click_point, point_at, text_of }
 import ../rules/places { Place }
+import ../rules/roads { Link }
 import ../rules/sketch { at, fine_town, town_along }
+import ../rules/town { Town }
 
 with test_tabs
 
@@ -75,4 +77,79 @@ test "a road behind a building can be dragged along, from its end or from where 
     expect stock(tab) == (5, 10, "10 coins")
     tab.click("Undo")
   }
+}
+
+test "a building's shadow and its name aren't part of it" {
+  tab = open_second_year()
+  click_point(tab, layout.center(at(7, 1)).plus(23.0, -4.5))
+  expect stock(tab) == (5, 10, "12 coins")
+
+  // This street runs under the Village School's name.
+  tab.click("Street")
+  player.drag(tab, [(5, 2), (6, 2)])
+  expect stock(tab) == (5, 11, "11 coins")
+  tab.click("Remove")
+  click_point(tab, layout.center(at(5, 3)).plus(0.0, -64.0))
+  expect stock(tab) == (5, 10, "12 coins")
+}
+
+test "the red ring on a building that can't be reached doesn't take the click" {
+  var town = town_along(3, fine_town(3).0 + " e")
+  town.dig_up(Link(at(7, 3), at(8, 3)))
+  tab = player.open_town(town)
+  expect tab.attribute(css("#trouble"), "transform") == layout.center(at(8, 3)).translation()
+  tab.click("Remove")
+  click_point(tab, layout.center(at(8, 3)).plus(24.0, -9.0))
+  expect not is_standing(tab, :high_school) and tab.count(css(".surface")) == town.roads.size
+}
+
+test "a round sign in front of a building takes the click, as large as it's drawn" {
+  var town = Town(year: 2)
+  town.build(:high_school, at(8, 2))
+  sketch.lay(edit town, :street, [(7, 1), (8, 2), (8, 1)])
+  tab = player.open_town(town)
+  tab.click("Remove")
+
+  // The round sign is at (19.5, -37.5), and the yellow one at (0, -34).
+  for (width, x, y, is_on_sign) in [
+    (1440, 20.0, -30.0, true),
+    (1440, -6.0, -34.0, false),
+    (1440, 20.0, -17.0, false),
+    (390, 20.0, -17.0, true),
+    (390, -20.0, -17.0, false),
+  ] {
+    tab.resize(width, 900)
+    point = layout.center(at(8, 2)).plus(x, y)
+    tab.finger_down(css("#map"), point.x, point.y)
+    tab.finger_up()
+    expect stock(tab) == if is_on_sign { (1, 1, "27 coins") } else { (0, 2, "26 coins") }
+    expect (tab.count(css(".sign.slope")) == 0) == is_on_sign
+    tab.click("Undo")
+  }
+}
+
+test "a right click on a building isn't held against the next press" {
+  tab = open_second_year()
+  right_click(tab, layout.center(at(7, 1)).plus(23.0, -14.0))
+  click_point(tab, layout.midpoint(at(7, 1), at(8, 1)))
+  expect stock(tab) == (5, 10, "12 coins")
+}
+
+test "Enter works on the tile under the cursor, though the pointer is on a building" {
+  tab = open_second_year()
+  tab.focus(css("#map"))
+  point_at(tab, layout.center(at(5, 3)).plus(20.0, -36.0))
+  expect text_of(tab, "#whereabouts").starts_with("Column 7, row 3")
+  tab.press("enter")
+  expect stock(tab) == (5, 9, "13 coins")
+  for name in ["right", "up", "enter"] { tab.press(name) }
+  expect stock(tab) == (4, 9, "13 coins") and not is_standing(tab, :high_school)
+}
+
+test "a road tool starts from the ground behind a building" {
+  tab = open_second_year(tool: "Street")
+  click_point(tab, layout.center(at(5, 3)).plus(20.0, -36.0))
+  player.click_tile(tab, 5, 2)
+  expect stock(tab) == (5, 12, "8 coins")
+  expect tab.count(css(".surface[d='M 442.0 241.0 L 520.0 241.0']")) == 1
 }
