@@ -94,8 +94,10 @@ These hold for every town and every year. The claims are in [site/src/rules](sit
 - **The town never overspends,** and its roads and buildings keep the rules for where they may go.
   One that keeps them, and can be paid for, is never refused. (town.stet, roads.stet)
 - **A tool changes just the tiles that it's given,** and leaves every other road and building, and
-  the year, alone. Which tiles a click or a drag gives it is only tested. Removing a road gives back
-  its whole price. (tools.stet, town.stet)
+  the year, alone. Removing a road gives back its whole price. (tools.stet, town.stet)
+- **One click with Remove on a building takes that building, and no road,** even if the pointer
+  strays by up to 12 of the map's units. Finding which building is under the pointer is only tested,
+  as are the tiles of any other click or drag. (tools.stet, and stroke.stet in site/src)
 - **A road tool complains if a piece can't be built as asked,** and only then. (tools.stet)
 - **A year can be finished if it has a trip,** and not otherwise. The album then has the quickest
   trip's time for that year, unless it already had a quicker one, and the other years' times and all

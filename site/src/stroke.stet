@@ -27,6 +27,14 @@ pub type Stroke {
 // A press goes to what's drawn in front: a sign, then a building, then a road, and then the ground.
 // Returns none if there's nothing at this point to use the tool on.
 pub fn begin(town: Town, tool: Tool, point: Point, target: Target = :ground) -> Stroke? {
+  // Remove, pressed on a building, has just that building's tile, and so takes no road.
+  claim if tool == :bulldozer and target is :building(site) {
+    result is some(click)
+      and click.path(tool) == [site]
+      and not click.has_moved
+      and identical(click.began, point)
+  }
+
   match (tool, target, road_at(town, point)) {
     (:bulldozer, :sign(link), _) => hold(link, point)
     (:bulldozer, :building(site), hidden_road) => Stroke {
@@ -75,10 +83,21 @@ pub fn Stroke.clicked_tile(self) -> Tile? {
 }
 
 pub fn Stroke.move(edit self, point: Point) {
+  claim if old @stays_a_click(point) { identical(self, old self) }
+
   @drag_to(point, layout.tile_at(point, reach: drag_reach))
 }
 
-pub fn Stroke.end(edit self, point: Point) { @drag_to(point, layout.tile_at(point)) }
+pub fn Stroke.end(edit self, point: Point) {
+  claim if old @stays_a_click(point) { identical(self, old self) }
+
+  @drag_to(point, layout.tile_at(point))
+}
+
+// A hand that shakes a little hasn't begun a drag.
+spec fn Stroke.stays_a_click(self, point: Point) -> Bool {
+  not @has_moved and point.distance(@began) <= 12.0
+}
 
 // Any tiles that a quick pointer skipped are filled in, as if it had gone through each.
 fn Stroke.drag_to(edit self, point: Point, tile: Tile?) {
