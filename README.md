@@ -11,14 +11,6 @@ It's written in Stet, whose pages are experimental. This one has only been tried
     stet prove
     stet test
 
-## Questions for the owner
-
-1. **Should a save that breaks a rule be mended?** Today one bad road or building costs the whole
-   town and its album, so a change to the land, a site's rule or a budget could end players' games.
-   The page could keep the year, the album and whatever still fits.
-2. **Are the limits, times and road rules below what you meant?** The brief gives none. The proofs
-   hold the game to them, but can't say that they're the right ones.
-
 ## How to play
 
 - Press **Build** beside a stop, and click a glowing tile. Buildings are free, and free to move.
@@ -37,6 +29,9 @@ It's written in Stet, whose pages are experimental. This one has only been tried
   on the tile under the cursor. The town is saved in your browser.
 
 ## The rules
+
+The brief gives no figures. The owner has confirmed these limits, times and rules for roads and
+sites.
 
 Slopes and corners go by the total weight of the riders who are aboard at that moment. All seven
 weigh 253 kg in the first year, and 365 kg in the last.
@@ -116,19 +111,29 @@ right town or year, or draws its answer.
 - Which unreachable stop is named first. That the ride halts as near to it as any can, with the
   lightest load, and that the hill or corner that's blamed leads toward it.
 - The path that a gesture makes, which is tried on every piece of road that the valley can take.
+- Which building or sign a press is on. That's tried in Chromium, at the corners of all eleven
+  buildings' drawings.
 - Which reason is given for a refusal, and that a ramp is advised only where one can be built.
-- All that the page draws and does: the wording, signs, playback, gestures, keys, album, Undo and
-  saving. A game that the first version saved has to go on opening.
+- All that the page draws and does: the wording, signs, playback, gestures, keys, mouse buttons,
+  album, Undo and saving, and that a game that the first version saved still opens.
 
 rules/model.tests is a second, plain timer of towns, with its own family, grid and search. It shares
 only the town, the names of places and the land's heights. The tests compare it with the eight
 three-star towns, with hundreds of generated ones, and with two that are drawn on the page.
 
-## What's checked as it runs
+## Saved games
 
-A saved town is loaded only if it keeps the rules for coins, roads and buildings. Otherwise a new
-game opens, and the page says so. When that game is first saved, the old text is kept in the
-browser, under `seven-on-one-bicycle.unread`. The times in a saved album are taken on trust.
+**No change may ever stop a game that an earlier version saved from opening,** as it was left. That
+goes for changes to the land, a site's rule or a budget too.
+
+A saved town is checked as it's loaded, and opens only if it keeps the rules for coins, roads and
+buildings. Otherwise nothing is salvaged: a new game opens, and the page says so. When that game is
+first saved, the old text is kept in the browser, under `seven-on-one-bicycle.unread`.
+
+The owner has accepted two limits:
+
+- The times in a saved album are taken on trust.
+- A browser that's killed may lose its last minute of play.
 
 ## The code
 
