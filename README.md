@@ -18,8 +18,9 @@ It's written in Stet, whose pages are experimental. This one has only been tried
 - **Remove** takes the building or piece of road that you click, or the roads that you drag along,
   and gives every coin back. A click on a junction takes all its roads. A drag spares buildings,
   and takes a road that's hidden behind one.
-- A click on a building is one on any part that's painted, or on its tile's bare ground. Its shadow
-  and its name don't count. A round sign in front of it takes the click, and a yellow one doesn't.
+- Any painted part of a building takes the click, unless a round sign stands in front of it. A click
+  goes through its shadow and its name, and through a yellow sign. One on its tile's bare ground,
+  away from the middle of any road, takes the building too.
 - Press **Ride** to watch the trip. Any trip earns a star and opens the next year, and a quick one
   earns three. If there's no trip, the page names a stop and says what's in the way.
 - The last year can be finished again, and the album keeps its quickest time. An equal or slower
