@@ -23,11 +23,37 @@ It's written in Stet, whose pages are experimental. This one has only been tried
   away from the middle of any road, takes the building too.
 - Press **Ride** to watch the trip. Any trip earns a star and opens the next year, and a quick one
   earns three. If there's no trip, the page names a stop and says what's in the way.
-- The last year can be finished again, and the album keeps its quickest time. An equal or slower
-  trip opens the album, changes nothing, and adds no step to Undo. While the trip on the map is
-  slower than the album's, the verdict gives your best time too.
+- The last year can be finished again, and so can any year that you go back to. While the trip on
+  the map is slower than the album's, the verdict gives your best time too.
+- A yellow sign stands beside every sharp corner, and never covers another sign's number. One may
+  stand for several corners.
 - Only the main mouse button builds or removes. The arrow keys work on the map too, and Enter acts
   on the tile under the cursor. The town is saved in your browser.
+
+## The album, and visits
+
+- The album keeps each year's quickest time, with the town that made it. A quicker finish replaces
+  both, and an equal or slower one leaves both. Each picture has a map of its town and, with fewer
+  than three stars, the next target.
+- **Go back to year 1**, under a finished year's picture, puts that town on the map, with that
+  year's coins, riders, stops and targets. On a visit, **Put it in the album** finishes the visited
+  year and opens the album, and the visit goes on.
+- **Return to the present** brings back the present year and town as they were left. It drops work
+  that wasn't put in the album, without asking, and so does going back during a visit, even to the
+  same year. Going or returning puts down a building in hand or a half-drawn road.
+- Going back, returning, and a finish that changes the album are each one step for Undo. What
+  changes nothing is no step. A visit survives a reload, and other tabs follow it.
+- **Start a new town** asks first, and clears the visit and the album's towns too.
+- A year that was finished before the album kept towns has its time and stars, and no map. A visit
+  to it starts from a new game's lane and two schools. Until it has a town, an equal time puts one
+  in the album, as a quicker one does. That goes for finishing year 8 in the present too.
+
+These must always hold:
+
+- Nothing that's built or finished on a visit changes the present town, the present year, or another
+  year in the album.
+- A town that's put in the album, ridden in its year, takes exactly the time that's shown with it,
+  and no finish makes that time slower.
 
 ## The rules
 
@@ -127,9 +153,11 @@ three-star towns, with hundreds of generated ones, and with two that are drawn o
 **No change may ever stop a game that an earlier version saved from opening,** as it was left. That
 goes for changes to the land, a site's rule or a budget too.
 
-A saved town is checked as it's loaded, and opens only if it keeps the rules for coins, roads and
-buildings. Otherwise nothing is salvaged: a new game opens, and the page says so. When that game is
-first saved, the old text is kept in the browser, under `seven-on-one-bicycle.unread`.
+Every saved town is checked as it's loaded: the present one, the album's and a visit's. The game
+opens only if they all keep the rules for coins, roads and buildings, each of the album's is under
+its own year, and every year that has a town or a visit has a time. Otherwise nothing is salvaged: a
+new game opens, and the page says so. When that game is first saved, the old text is kept in the
+browser, under `seven-on-one-bicycle.unread`.
 
 The owner has accepted two limits:
 
