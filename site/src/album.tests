@@ -88,8 +88,12 @@ test "a slower finish isn't a step for Undo" {
 
 test "nor is one that only equals the album's time" {
   tab = open_town(town_along(8, fine_town(8).0), times: [1086; 8])
-  tab.click("Finish the album")
-  tab.click("Back to town")
+
+  // The first finish gives this year a town, which an older save lacks.
+  for step in ["Finish the album", "Back to town"] { tab.click(step) }
+  expect not tab.is_disabled("Undo")
+  tab.reload()
+  for step in ["Finish the album", "Back to town"] { tab.click(step) }
   expect tab.is_disabled("Undo")
 }
 

@@ -20,17 +20,14 @@ pub live drop_offs = @morning.drop_offs(@town)
 pub live can_undo = @history.can_undo()
 pub live can_redo = @history.can_redo()
 
-pub fn rebuild(take changed: Town) { step_to(Progress { ..@saved.value, town: changed }) }
+pub fn rebuild(changed: Town) { step((edit progress) => progress.rebuild(changed)) }
+pub fn finish_year() { step((edit progress) => progress.finish_year()) }
+pub fn start_over() { step((edit progress) => progress = Progress()) }
 
-pub fn finish_year() {
+// What changes nothing is no step for Undo.
+fn step(change: fn(edit Progress)) {
   var progress = copy @saved.value
-  progress.finish_year()
-  step_to(progress)
-}
-
-pub fn start_over() { step_to(Progress()) }
-
-fn step_to(take progress: Progress) {
+  change(edit progress)
   if progress == @saved.value { return }
   @history.record(@saved.value)
   @saved.set(progress)

@@ -1,4 +1,5 @@
-import test_tabs { css }
+import json
+import test_tabs { BrowserTab, css }
 import ./player { drag, open_game, open_town, text_of }
 import ./rules/sketch { fine_town, town_along }
 
@@ -131,4 +132,36 @@ test "whatever is saved, the player gets their town or is told that they haven't
     is_theirs = text_of(tab, "#verdict h3") == "Everyone is there by 8:12:35"
     expect text_of(tab, ".alert") == if is_theirs { "" } else { apology }
   }
+}
+
+// Adds a field to the first version's save.
+fn open_save_with(field: Str) -> BrowserTab {
+  tab = open_game()
+  tab.store(:local, "seven-on-one-bicycle", first_version.replace(`"times"`, field + `,"times"`))
+  tab.reload()
+  tab
+}
+
+// Towns for the first year, which is the only one that has a time, and whether each may be opened.
+const saved_towns: List<(Text, Bool)> = [
+  (`{"year":1,"roads":[[{"first":67,"second":81},"street"]],"sites":[["nursery",56]]}`, true),
+  (`{"year":1,"roads":[[{"first":67,"second":81},"bridge"]]}`, false),
+  (`{"year":1,"sites":[["nursery",68]]}`, false),
+  (`{"year":1,"sites":[["windmill",71]]}`, false),
+  (json.encode(town_along(2, fine_town(2).0)).replace(`"year":2`, `"year":1`), false),
+  (`{"year":2}`, false),
+]
+
+fn expect_opened(tab: BrowserTab, is_opened: Bool) {
+  expect (text_of(tab, ".alert"), text_of(tab, "#star-count"))
+    == if is_opened { ("", "★ 2") } else { (apology, "★ 0") }
+}
+
+test "the album's towns are checked as they're loaded" {
+  (text, is_sound) = each(saved_towns)
+  expect_opened(open_save_with(`"towns":[[1,` + text + "]]"), is_sound)
+}
+
+test "a town in the album has to have a time" {
+  expect_opened(open_save_with(`"towns":[[2,{"year":2}]]`), false)
 }

@@ -1,9 +1,8 @@
 // Helpers that use the page as a player would. A tile is written as (column, row).
-import json
+import json { Json }
 import test_tabs { BrowserTab, css, open_tab }
 import ./map/layout { Point }
 import ./rules/sketch { at }
-import ./rules/story { Progress }
 import ./rules/town { Town }
 
 pub fn open_game() -> BrowserTab {
@@ -12,9 +11,12 @@ pub fn open_game() -> BrowserTab {
   tab
 }
 
+// A game as it was saved before the album kept towns.
+data OlderSave is Json { town: Town, times: Map<Int, u32> = Map() }
+
 // `times` are the album's, from the first year on.
 pub fn open_town(town: Town, times: [u32] = []) -> BrowserTab {
-  var progress = Progress { town }
+  var progress = OlderSave { town }
   for index, seconds in times { progress.times[index + 1] = seconds }
   tab = open_game()
   tab.store(:local, "seven-on-one-bicycle", json.encode(progress))

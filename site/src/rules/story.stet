@@ -43,12 +43,20 @@ pub fn Chapter.stars(self, seconds: Int) -> Int {
   if seconds <= Int(@two_star_minutes) * 60 { 2 } else { 1 }
 }
 
-// `times` has the length of the trip, in seconds, for each year that has been finished.
-pub data Progress { town: Town, times: Map<Year, u32> = Map() }
+// `times` has the length of the trip, in seconds, for each year that has been finished, and `towns`
+// has the town that made it. A year that an older version finished has no town.
+pub type Progress {
+  pub readonly town: Town,
+  pub readonly times: Map<Year, u32> = Map(),
+  pub readonly towns: Map<Year, Town> = Map(),
+}
+  claim every year, kept in @towns { kept.year == year and @times.has(year) }
 
 pub Progress is Json
 
 pub fn Progress.new() -> Progress { Progress { town: first_town() } }
+
+pub fn Progress.rebuild(edit self, take changed: Town) { @town = changed }
 
 // The last year can be finished again and again, and its quickest time is the one that counts.
 pub fn Progress.finish_year(edit self) {
@@ -86,9 +94,19 @@ pub fn Progress.finish_year(edit self) {
 
   morning = Morning(@town)
   if morning.trouble is not none { return }
-  seconds = u32(morning.end().clock)
-  @times[@town.year] = min(seconds, @times.get(@town.year) else seconds)
+  @keep_if_better(copy @town, u32(morning.end().clock))
   @town.grow_older()
+}
+
+// A tie keeps the older town, if the album has one.
+fn Progress.keep_if_better(edit self, take finished: Town, seconds: u32) {
+  year = finished.year
+  if @times.get(year) is some(best) {
+    if best < seconds or (best == seconds and @towns.has(year)) { return }
+  }
+
+  @times[year] = seconds
+  @towns[year] = finished
 }
 
 const school_lane: List<Tile> = [valley.home, 68, 55, 41, 29]

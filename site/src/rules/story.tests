@@ -9,6 +9,7 @@ test "every year can be finished with three stars, on that year's coins" {
   var progress = Progress { town: town_along(year, directions) }
   progress.finish_year()
   expect progress.times[year] == seconds and chapter(year).stars(seconds) == 3
+  expect progress.towns.values() == [town_along(year, directions)]
 }
 
 test "a year can't be finished without a trip" {
@@ -24,6 +25,29 @@ test "when the last year is finished again, the quicker time counts" {
   progress.times[8] = u32(before)
   progress.finish_year()
   expect progress.town.year == 8 and progress.times.values() == [999, u32(after)]
+}
+
+test "a quicker finish replaces the album's town, and an equal one only fills a gap" {
+  (best, has_town, is_replaced) = each(
+    (1085, true, false),
+    (1086, true, false),
+    (1087, true, true),
+    (1085, false, false),
+    (1086, false, true),
+    (1087, false, true),
+  )
+
+  town = town_along(last_year, fine_town(last_year).0)
+  var progress = Progress { town }
+  progress.times[8] = u32(best)
+  if has_town { progress.towns[8] = Town(year: 8) }
+  before = copy progress
+  progress.finish_year()
+  if is_replaced {
+    expect progress.towns[8] == town and progress.times[8] == 1086
+  } else {
+    expect progress == before
+  }
 }
 
 test "each year has its own coins and targets" {
