@@ -7,14 +7,15 @@ header button { flex: none; }
 h2 { font-size: 1.7rem; }
 
 .photos { display: grid; grid-template-columns: repeat(auto-fit, minmax(235px, 1fr)); gap: 20px; margin-top: 20px; }
-figure { margin: 0; padding: 8px; background: white; box-shadow: 0 2px 6px #4a3a1c30; rotate: -1deg; }
+figure { display: flex; flex-direction: column; gap: 6px; margin: 0; padding: 8px; background: white; box-shadow: 0 2px 6px #4a3a1c30; rotate: -1deg; }
 figure:nth-child(even) { rotate: 1.2deg; }
-figcaption { display: grid; margin: 6px 4px 0; color: var(--ink); font-size: 14px; }
+figcaption { display: grid; margin: 0 4px; color: var(--ink); font-size: 14px; }
 
 .blank {
+  flex: auto;
   display: grid;
   place-items: center;
-  aspect-ratio: 440 / 180;
+  min-height: 96px;
   border-radius: 12px;
   background: #f3eee2;
   color: #74695c;

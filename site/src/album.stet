@@ -1,8 +1,9 @@
-// The family album, which has a picture and a time for each year that's been finished.
+// The family album, which has a picture, a town and a time for each year that's been finished.
 import icons { Icon }
 import widgets/dialog { Dialog }
 import ./editor
 import ./game
+import ./map/miniature { Miniature }
 import ./panel/portrait { Portrait }
 import ./rules/family { Year, last_year }
 import ./rules/ride
@@ -69,6 +70,8 @@ view Photo(year: Year) {
 
   <figure>
     if game.times.get(year) is some(seconds) {
+      stars = chapter.stars(seconds)
+      if game.towns.get(year) is some(town) { <Miniature town={town}/> }
       <Portrait
         scene={Scene { from: ride.start, to: ride.start, distance: F64(year) }}
         year={year}
@@ -76,8 +79,11 @@ view Photo(year: Year) {
       <figcaption>
         <strong>"{year}. {chapter.title}"</strong>
         <span class="result">
-          "{wording.time_of_day(seconds)} "<Stars count={chapter.stars(seconds)}/>
+          "{wording.time_of_day(seconds)} "<Stars count={stars}/>
         </span>
+        if wording.next_target(chapter, stars) is some(target) {
+          <span class="target muted">{target}</span>
+        }
       </figcaption>
     } else {
       <div class="blank">"Year {year}"</div>

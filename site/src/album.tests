@@ -118,3 +118,42 @@ test "the verdict gives this year's best time only while the trip is slower" {
   tab = open_town(town_along(year, fine_town(year).0), times: times)
   expect tab.count(css("#verdict.works")) == 1 and text_of(tab, "#best") == best
 }
+
+test "each picture has a map of its own year's town" {
+  set_time_limit(60s)
+  tab = player.open_after_fine_years(8)
+  drag(tab, [(3, 6), (4, 6)])
+  tab.click("Album")
+  for year in 1..=8 {
+    town = town_along(year, fine_town(year).0)
+    map = "figure:nth-child({year}) .miniature"
+    expect tab.count(css("{map} .surface")) == town.roads.size
+    expect tab.count(css("{map} [data-place]")) == town.sites.size
+    for place, _ in town.sites {
+      expect tab.count(css("{map} [data-place={place.name}]")) == 1
+    }
+  }
+
+  expect tab.count(css("figure .portrait")) == 8 and tab.count(css(".target")) == 0
+}
+
+test "a picture with fewer than three stars gives the next target, and an older one has no map" {
+  tab = open_town(town_along(4, ""), times: [659, 840, 1081])
+  tab.click("Album")
+  expect tab.texts(css(".target")) == ["8:10:00 for another star", "8:18:00 for another star"]
+  expect tab.count(css("figure:nth-child(2) .target")) == 0
+  expect (tab.count(css("figure .portrait")), tab.count(css(".miniature"))) == (3, 0)
+}
+
+test "a full album fits a phone" {
+  set_time_limit(60s)
+  tab = player.open_after_fine_years(8)
+  tab.click("Album")
+  for width in [320, 390] {
+    tab.resize(width, 740)
+    expect not tab.overflows_horizontally(css(".album"))
+    for box in tab.bounding_boxes(css(".miniature")) {
+      expect box.x >= 0.0 and box.x + box.width <= F64(width) and box.width >= 200.0
+    }
+  }
+}

@@ -13,6 +13,7 @@ live saved = storage.slot("seven-on-one-bicycle", Progress(), on.outside_change:
 pub live is_save_unreadable = @saved.is_unreadable
 pub live town = @saved.value.town
 pub live times = @saved.value.times
+pub live towns = @saved.value.towns
 pub live year = @town.year
 pub live chapter = story.chapter(@year)
 pub live morning = Morning(@town)

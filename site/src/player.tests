@@ -2,7 +2,9 @@
 import json { Json }
 import test_tabs { BrowserTab, css, open_tab }
 import ./map/layout { Point }
-import ./rules/sketch { at }
+import ./rules/family { Year }
+import ./rules/sketch { at, fine_town, town_along }
+import ./rules/story { Progress }
 import ./rules/town { Town }
 
 pub fn open_game() -> BrowserTab {
@@ -18,6 +20,19 @@ data OlderSave is Json { town: Town, times: Map<Int, u32> = Map() }
 pub fn open_town(town: Town, times: [u32] = []) -> BrowserTab {
   var progress = OlderSave { town }
   for index, seconds in times { progress.times[index + 1] = seconds }
+  tab = open_game()
+  tab.store(:local, "seven-on-one-bicycle", json.encode(progress))
+  tab
+}
+
+// A game whose first `years` years were each finished with three stars.
+pub fn open_after_fine_years(years: Year) -> BrowserTab {
+  var progress = Progress()
+  for year in 1..=years {
+    progress.rebuild(town_along(year, fine_town(year).0))
+    progress.finish_year()
+  }
+
   tab = open_game()
   tab.store(:local, "seven-on-one-bicycle", json.encode(progress))
   tab

@@ -28,10 +28,15 @@ pub fn description(town: Town, tile: Tile) -> Text {
   "Column {hex.column(tile) + 1}, row {hex.row(tile) + 1}: {thing}, height {valley.height(tile)}"
 }
 
-pub fn encouragement(chapter: Chapter, stars: Int) -> Text {
-  if stars == 3 { return "A perfect morning, with time to spare." }
+pub fn next_target(chapter: Chapter, stars: Int) -> Text? {
+  if stars == 3 { return none }
   minutes: Int = if stars == 2 { chapter.three_star_minutes } else { chapter.two_star_minutes }
-  "Make it by {time_of_day(minutes * 60)} for another star. Buildings are free to move."
+  "{time_of_day(minutes * 60)} for another star"
+}
+
+pub fn encouragement(chapter: Chapter, stars: Int) -> Text {
+  target = next_target(chapter, stars) else return "A perfect morning, with time to spare."
+  "Make it by {target}. Buildings are free to move."
 }
 
 // `halt` is where the bicycle comes to a halt, and who's on it.
