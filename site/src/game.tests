@@ -162,6 +162,11 @@ test "the album's towns are checked as they're loaded" {
   expect_opened(open_save_with(`"towns":[[1,` + text + "]]"), is_sound)
 }
 
+test "so is the town of a visit" {
+  (text, is_sound) = each(saved_towns)
+  expect_opened(open_save_with(`"visit":` + text), is_sound)
+}
+
 test "a town in the album has to have a time" {
   expect_opened(open_save_with(`"towns":[[2,{"year":2}]]`), false)
 }

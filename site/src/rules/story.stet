@@ -43,36 +43,74 @@ pub fn Chapter.stars(self, seconds: Int) -> Int {
   if seconds <= Int(@two_star_minutes) * 60 { 2 } else { 1 }
 }
 
-// `times` has the length of the trip, in seconds, for each year that has been finished, and `towns`
-// has the town that made it. A year that an older version finished has no town.
+// `town` is the present one. `times` has the length of the trip, in seconds, for each year that has
+// been finished, and `towns` has the town that made it. A year that an older version finished has
+// no town. `visit` is the town that's being worked on in a year that the player has gone back to.
 pub type Progress {
   pub readonly town: Town,
   pub readonly times: Map<Year, u32> = Map(),
   pub readonly towns: Map<Year, Town> = Map(),
+  pub readonly visit: Town? = none,
 }
   claim every year, kept in @towns { kept.year == year and @times.has(year) }
+  claim if @visit is some(visited) { @times.has(visited.year) }
 
 pub Progress is Json
 
-pub fn Progress.new() -> Progress { Progress { town: first_town() } }
+pub fn Progress.new() -> Progress { Progress { town: first_town(1) } }
 
-pub fn Progress.rebuild(edit self, take changed: Town) { @town = changed }
+pub fn Progress.on_map(self) -> Town { @visit else @town }
 
-// The last year can be finished again and again, and its quickest time is the one that counts.
-pub fn Progress.finish_year(edit self) {
-  spec has_trip = any points: List<ride.Waypoint> { ride.is_trip(old @town, points) }
-  claim if has_trip {
-    @town.year == min(old @town.year + 1, last_year)
+pub fn Progress.rebuild(edit self, take changed: Town) {
+  require changed.year == @on_map().year
+  claim if old @visit is none {
+    identical(self, Progress { ..old self, town: old changed })
+  } else {
+    identical(self, Progress { ..old self, visit: old changed })
+  }
+
+  if @visit is none { @town = changed } else { @visit = changed }
+}
+
+// Only a year that has been finished can be visited. Any visit that's under way is dropped.
+pub fn Progress.go_back(edit self, year: Year) {
+  claim identical(@town, old @town) and identical(@times, old @times)
+  claim identical(@towns, old @towns)
+  claim if @times.has(year) {
+    @visit is some(visited)
+      and visited.year == year
+      and if @towns.get(year) is some(kept) { identical(visited, kept) }
   } else {
     identical(self, old self)
   }
 
+  if @times.has(year) { @visit = @towns.get(year) else first_town(year) }
+}
+
+pub fn Progress.return_to_present(edit self) {
+  claim identical(self, Progress { ..old self, visit: none })
+
+  @visit = none
+}
+
+// Finishes the year that's on the map. A visited year or the last one can be finished again and
+// again, and its quickest time is the one that counts.
+pub fn Progress.finish_year(edit self) {
+  spec ridden = old @on_map()
+  spec has_trip = any points: List<ride.Waypoint> { ride.is_trip(ridden, points) }
+  claim if not has_trip { identical(self, old self) }
+
+  // The present moves on a year, unless this is a visit, which leaves it alone and goes on.
+  claim if has_trip and old @visit is none { @town.year == min(old @town.year + 1, last_year) }
+  claim if old @visit is not none { identical(@town, old @town) }
+  claim identical(@visit, old @visit)
+
   // The album gets the quickest trip's time, unless it has a quicker one for this year.
   claim if has_trip {
     any points: List<ride.Waypoint> {
-      plan.is_quickest_trip(old @town, points)
-        and @times.get(old @town.year) is some(seconds)
-        and seconds == match old @times.get(old @town.year) {
+      plan.is_quickest_trip(ridden, points)
+        and @times.get(ridden.year) is some(seconds)
+        and seconds == match old @times.get(ridden.year) {
           some(best) => min(best, plan.end_of(points).clock)
           none => plan.end_of(points).clock
         }
@@ -87,15 +125,16 @@ pub fn Progress.finish_year(edit self) {
   }
 
   claim every year: Year {
-    year == old @town.year or @times.get(year) == old @times.get(year)
+    year == ridden.year or @times.get(year) == old @times.get(year)
   }
 
   claim identical(@town.roads, old @town.roads) and identical(@town.sites, old @town.sites)
 
-  morning = Morning(@town)
+  finished = copy @on_map()
+  morning = Morning(finished)
   if morning.trouble is not none { return }
-  @keep_if_better(copy @town, u32(morning.end().clock))
-  @town.grow_older()
+  @keep_if_better(finished, u32(morning.end().clock))
+  if @visit is none { @town.grow_older() }
 }
 
 // A tie keeps the older town, if the album has one.
@@ -111,9 +150,10 @@ fn Progress.keep_if_better(edit self, take finished: Town, seconds: u32) {
 
 const school_lane: List<Tile> = [valley.home, 68, 55, 41, 29]
 
-// The game opens with one lane, so that there's something to copy.
-fn first_town() -> Town {
-  var town = Town()
+// The game opens with one lane, so that there's something to copy. So does a visit to a year whose
+// town wasn't kept.
+fn first_town(year: Year) -> Town {
+  var town = Town(year: year)
   {
     for i in 1..school_lane.size { town.lay(Link(school_lane[i - 1], school_lane[i]), :street) }
     town.build(:nursery, school_lane[2])

@@ -1,4 +1,5 @@
-import ./sketch { fine_town, town_along }
+import ./model
+import ./sketch { drawn_town, fine_town, town_along }
 
 expect Chapter.all.size == last_year
 expect [600, 601, 780, 781].map(seconds => chapter(1).stars(seconds)) == [3, 2, 2, 1]
@@ -55,4 +56,80 @@ test "each year has its own coins and targets" {
   expect years.map(year => Town(year: year).coins()) == [16, 28, 33, 38, 45, 55, 62, 70]
   expect years.map(year => chapter(year).three_star_minutes) == [10, 14, 13, 15, 14, 17, 19, 20]
   expect years.map(year => chapter(year).two_star_minutes) == [13, 18, 18, 21, 21, 25, 28, 32]
+}
+
+test "a visit to a year that has no town starts from the lane, on that year's coins" {
+  year: Year = each(1..=last_year)
+  var progress = Progress { town: Town(year: 8) }
+  progress.times[year] = 999
+  progress.go_back(year)
+  expect progress.on_map() == town_along(year, "ne nw nursery nw ne village_school")
+}
+
+test "a year that hasn't been finished can't be visited" {
+  var progress = Progress { town: town_along(1, fine_town(1).0) }
+  progress.finish_year()
+  before = copy progress
+  progress.go_back(each(2, 3, 8))
+  expect progress == before
+}
+
+type Play = build(seed: u32) | finish | go_back(Year) | come_back | reload
+
+// The game as the ticket tells it, timed by model.tests. It has to keep its own rules.
+data PlainGame { present: Town, visit: Town? = none, album: Map<Year, (Int, Town?)> = Map() }
+
+fn PlainGame.finish(edit self) {
+  ridden = copy (@visit else @present)
+  seconds = model.quickest(ridden) else return
+  is_kept = match @album.get(ridden.year) {
+    none => true
+    some((best, none)) => seconds <= best
+    some((best, some(_))) => seconds < best
+  }
+
+  if is_kept { @album[ridden.year] = (seconds, some(ridden)) }
+  if @visit is none { @present.grow_older() }
+}
+
+// The game starts as an older save, which has the three-star times and no towns.
+test "any game agrees with a plain one" (present: Year, plays: [Play; 16]) {
+  set_time_limit(120s)
+  var progress = Progress { town: town_along(present, fine_town(present).0) }
+  var plain = PlainGame { present: progress.town }
+  for year in 1..present {
+    progress.times[year] = u32(fine_town(year).1)
+    plain.album[year] = (fine_town(year).1, none)
+  }
+
+  for play in plays {
+    match play {
+      :build(seed) => {
+        built = drawn_town((plain.visit else plain.present).year, seed)
+        progress.rebuild(built)
+        if plain.visit is none { plain.present = built } else { plain.visit = built }
+      }
+      :finish => {
+        progress.finish_year()
+        plain.finish()
+      }
+      :go_back(year) => {
+        progress.go_back(year)
+        if plain.album.get(year) is some((_, kept)) {
+          plain.visit = kept else town_along(year, "ne nw nursery nw ne village_school")
+        }
+      }
+      :come_back => {
+        progress.return_to_present()
+        plain.visit = none
+      }
+      :reload => progress = json.decode<Progress>(json.encode(progress))
+    }
+
+    expect progress.town == plain.present and progress.visit == plain.visit
+    for year in 1..=last_year {
+      page = progress.times.get(year).map(seconds => (Int(seconds), progress.towns.get(year)))
+      expect page == plain.album.get(year)
+    }
+  }
 }
