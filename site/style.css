@@ -11,6 +11,9 @@
   --radius: 10px;
 }
 
+/* What's scrolled into view stays clear of a visit's banner. */
+:root:has(#visit) { scroll-padding-top: 52px; }
+
 h1, h2, h3, p { margin: 0; }
 h2 { font-family: var(--font-heading); }
 

@@ -6,16 +6,15 @@ header { display: flex; gap: 12px; align-items: start; justify-content: space-be
 header button { flex: none; }
 h2 { font-size: 1.7rem; }
 
-.photos { display: grid; grid-template-columns: repeat(auto-fit, minmax(235px, 1fr)); gap: 20px; margin-top: 20px; }
-figure { display: flex; flex-direction: column; gap: 6px; margin: 0; padding: 8px; background: white; box-shadow: 0 2px 6px #4a3a1c30; rotate: -1deg; }
+.photos { display: grid; grid-template-columns: repeat(auto-fit, minmax(235px, 1fr)); gap: 20px; align-items: start; margin-top: 20px; }
+figure { display: grid; gap: 6px; margin: 0; padding: 8px; background: white; box-shadow: 0 2px 6px #4a3a1c30; rotate: -1deg; }
 figure:nth-child(even) { rotate: 1.2deg; }
 figcaption { display: grid; margin: 0 4px; color: var(--ink); font-size: 14px; }
 
 .blank {
-  flex: auto;
   display: grid;
   place-items: center;
-  min-height: 96px;
+  aspect-ratio: 440 / 180;
   border-radius: 12px;
   background: #f3eee2;
   color: #74695c;

@@ -18,6 +18,11 @@ live star_count = game.times.map((year, seconds) => story.chapter(year).stars(se
 
 pub fn open() { @is_open = true }
 
+fn go_back(year: Year) {
+  @is_open = false
+  editor.go_back(year)
+}
+
 pub view Stars(count: Int) {
   <span class="stars" role="img" aria-label={count.with_noun("star", "stars")}>
     {"★".repeat(count) + "☆".repeat(3 - count)}
@@ -85,6 +90,7 @@ view Photo(year: Year) {
           <span class="target muted">{target}</span>
         }
       </figcaption>
+      <button on.click={go_back(year)}>"Go back to year {year}"</button>
     } else {
       <div class="blank">"Year {year}"</div>
       <figcaption class="muted">"Still to come"</figcaption>

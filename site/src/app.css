@@ -13,6 +13,11 @@ main {
   background: linear-gradient(#c5e4ee, #e8f1e4 35%, #f8ecd0);
 }
 
+/* A visit has the tones of an old photograph, and its banner takes no room from the map. */
+main.visiting { grid-template-rows: auto minmax(0, 1fr); }
+.visiting .valley { grid-area: 1 / 1 / 3; background: linear-gradient(#dfc295, #efdfbd 35%, #e6cfa3); }
+.visiting aside { background: #f7ebd2; }
+
 header { display: flex; flex-wrap: wrap; gap: 6px; align-items: center; }
 header hgroup { margin-right: auto; }
 header .alert { flex-basis: 100%; }

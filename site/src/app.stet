@@ -14,6 +14,7 @@ import ./playback
 import ./rules/family { last_year }
 import ./rules/story
 import ./toolbar { Toolbar }
+import ./visit { VisitBanner }
 
 // Nothing on the page starts a new town without asking.
 claim before game.start_over() { dialog.confirm returned true }
@@ -23,8 +24,10 @@ view Page() {
 
   <main
     class="light"
+    class.visiting={game.is_visiting}
     on.keydown={if @listener.press(event, commands.all) is some(id) { commands.run(id) }}
   >
+    <VisitBanner/>
     <section class="valley">
       <header>
         <hgroup>

@@ -1,7 +1,7 @@
 // The tool in hand, and the gesture that's being made with it. Nothing is built until that ends.
 import ./game
 import ./map/layout { Point }
-import ./rules/family
+import ./rules/family { Year }
 import ./rules/hex { Tile }
 import ./rules/tools { Tool }
 import ./rules/town { Refusal }
@@ -50,9 +50,10 @@ pub fn put_down() {
   pick(if @tool is :building(_) { :road(:street) } else { @tool })
 }
 
-// Another year may have no use for the building in hand, and another tab can change the year.
+// Another year may have no use for the building in hand, and another tab can change the year. A
+// visit to the last year changes the town under a gesture, though the year is the same.
 task follow_year {
-  restart on game.year
+  restart on game.year, game.is_visiting
 
   put_down()
 }
@@ -65,6 +66,16 @@ pub fn undo() {
 pub fn redo() {
   put_down()
   game.redo()
+}
+
+pub fn go_back(year: Year) {
+  put_down()
+  game.go_back(year)
+}
+
+pub fn return_to_present() {
+  put_down()
+  game.return_to_present()
 }
 
 pub fn press(point: Point, target: Target) {

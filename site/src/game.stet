@@ -1,6 +1,7 @@
 // The state of the game, which is kept in the browser, and its history for Undo.
 import storage
 import extra/undo { History }
+import ./rules/family { Year }
 import ./rules/morning { Morning }
 import ./rules/story { Progress }
 import ./rules/town { Town }
@@ -11,18 +12,24 @@ var history = History<Progress>.new()
 live saved = storage.slot("seven-on-one-bicycle", Progress(), on.outside_change: @history.clear())
 
 pub live is_save_unreadable = @saved.is_unreadable
-pub live town = @saved.value.town
+pub live is_visiting = @saved.value.visit is not none
 pub live times = @saved.value.times
 pub live towns = @saved.value.towns
+
+// On a visit, these are the visited year's.
+pub live town = @saved.value.on_map()
 pub live year = @town.year
 pub live chapter = story.chapter(@year)
 pub live morning = Morning(@town)
 pub live drop_offs = @morning.drop_offs(@town)
+
 pub live can_undo = @history.can_undo()
 pub live can_redo = @history.can_redo()
 
 pub fn rebuild(changed: Town) { step((edit progress) => progress.rebuild(changed)) }
 pub fn finish_year() { step((edit progress) => progress.finish_year()) }
+pub fn go_back(to: Year) { step((edit progress) => progress.go_back(to)) }
+pub fn return_to_present() { step((edit progress) => progress.return_to_present()) }
 pub fn start_over() { step((edit progress) => progress = Progress()) }
 
 // What changes nothing is no step for Undo.

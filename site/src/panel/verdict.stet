@@ -23,7 +23,7 @@ view Problem(trouble: Trouble) {
 }
 
 fn finish_year() {
-  if game.year == last_year { album.open() }
+  if game.is_visiting or game.year == last_year { album.open() }
   editor.pick(:road(:street))
   game.finish_year()
 }
@@ -41,6 +41,12 @@ view Success() {
     <p id="best">"Your best is {wording.time_of_day(best)}."</p>
   }
   <button class="primary" on.click={finish_year()}>
-    if game.year == last_year { "Finish the album" } else { "On to year {game.year + 1}" }
+    if game.is_visiting {
+      "Put it in the album"
+    } else if game.year == last_year {
+      "Finish the album"
+    } else {
+      "On to year {game.year + 1}"
+    }
   </button>
 }
