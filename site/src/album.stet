@@ -3,6 +3,7 @@ import icons { Icon }
 import widgets/dialog { Dialog }
 import ./editor
 import ./game
+import ./map/map
 import ./map/miniature { Miniature }
 import ./panel/portrait { Portrait }
 import ./rules/family { Year, last_year }
@@ -18,8 +19,9 @@ live star_count = game.times.map((year, seconds) => story.chapter(year).stars(se
 
 pub fn open() { @is_open = true }
 
-fn go_back(year: Year) {
+fn go_back(year: Year, click: PointerEvent) {
   @is_open = false
+  map.uncover(click)
   editor.go_back(year)
 }
 
@@ -90,7 +92,7 @@ view Photo(year: Year) {
           <span class="target muted">{target}</span>
         }
       </figcaption>
-      <button on.click={go_back(year)}>"Go back to year {year}"</button>
+      <button on.click={go_back(year, event)}>"Go back to year {year}"</button>
     } else {
       <div class="blank">"Year {year}"</div>
       <figcaption class="muted">"Still to come"</figcaption>

@@ -45,7 +45,7 @@ test "Escape drops a drag, and a building that's in hand" {
 test "the help opens and closes" {
   tab = open_game()
   tab.press("?")
-  expect tab.is_visible("Corners")
+  expect tab.is_visible("Corners") and tab.is_visible("Go back for more stars")
   tab.click("Back to town")
   expect not tab.is_visible("Corners")
 }

@@ -42,6 +42,11 @@ view Help() {
         "Buildings are free, and removing a road gives back every coin. The children get heavier "
         "each year, so last year's hill may need a ramp. A school that they've outgrown fades."
       </Topic>
+      <Topic title="Go back for more stars">
+        "The album keeps each year's quickest town. Go back to a year from there, improve its town, "
+        "and put it in the album. A visit never changes the present. Returning to the present drops "
+        "work that isn't in the album, and Undo brings it back."
+      </Topic>
       <Topic title="With a keyboard">
         "On the map, the arrow keys move from tile to tile, and Enter or Space clicks."
       </Topic>

@@ -136,3 +136,117 @@ test "starting a new town clears the visit and the album's towns, and Undo bring
   click_all(tab, ["Back to town", "Return to the present"])
   expect glance(tab) == ("", "20 coins", 8)
 }
+
+// What the version before visits saved, just after going on to year 2 with the first town.
+const older_save = """
+  \{"town":\{"year":2,"roads":[
+  [\{"first":68,"second":81},"street"],[\{"first":55,"second":68},"street"],
+  [\{"first":41,"second":55},"street"],[\{"first":29,"second":41},"street"],
+  [\{"first":16,"second":29},"street"],[\{"first":3,"second":16},"street"],
+  [\{"first":40,"second":41},"street"]],
+  "sites":[["nursery",55],["village_school",29],["windmill",3],["bakery",40]]},"times":[[1,659]]}
+  """
+
+test "an older save's year is visited from the lane, and gets a map once its time is equaled" {
+  set_time_limit(120s)
+  tab = open_game()
+  tab.store(:local, "seven-on-one-bicycle", older_save)
+  tab.reload()
+  tab.click("Album")
+  expect glance(tab) == ("", "21 coins", 7) and text_of(tab, "#star-count") == "★ 2"
+  expect text_of(tab, ".result") == "8:10:59 ★★☆" and tab.count(css(".miniature")) == 0
+
+  tab.click("Go back to year 1")
+  expect glance(tab) == ("Visiting year 1", "12 coins", 4)
+  expect stands_at(tab, :nursery, 3, 4) and stands_at(tab, :village_school, 3, 2)
+  expect tab.count(css("#map [data-place]")) == 2 and tab.count(css("#verdict.works")) == 0
+  expect not tab.is_visible("Put it in the album") and tab.is_visible("Return to the present")
+
+  finish_first_town(tab)
+  drag(tab, [(3, 0), (2, 0)])
+  move(tab, "Windmill", 2, 0)
+  tab.click("Put it in the album")
+  expect text_of(tab, ".result") == "8:10:59 ★★☆" and tab.count(css(".miniature")) == 0
+  click_all(tab, ["Back to town", "Undo", "Undo", "Put it in the album"])
+  expect pictures(tab) == ("8:10:59 ★★☆", 7)
+}
+
+test "the lane of a later year has that year's riders and coins" {
+  tab = open_town(town_along(5, fine_town(5).0), times: [659, 840, 781, 900])
+  click_all(tab, ["Album", "Go back to year 4"])
+  expect glance(tab) == ("Visiting year 4", "34 coins", 4)
+  expect text_of(tab, "#load") == "301 kg 7 aboard"
+}
+
+fn finish_last_year() -> BrowserTab {
+  tab = open_town(town_along(8, fine_town(8).0))
+  click_all(tab, ["Finish the album", "Back to town"])
+  tab
+}
+
+test "the last year can be visited, apart from the present that's in the same year" {
+  set_time_limit(120s)
+  tab = finish_last_year()
+  drag(tab, [(10, 1), (11, 0)])
+  move(tab, "Observatory", 11, 0)
+  tab.click("Move Bakery")
+  expect tab.count(css(".site")) > 0
+  click_all(tab, ["Album", "Go back to year 8"])
+  expect glance(tab) == ("Visiting year 8", "37 coins", 19) and tab.count(css(".site")) == 0
+  expect text_of(tab, "#verdict h3") == "Everyone is there by 8:18:06"
+  expect text_of(tab, "#verdict button") == "Put it in the album"
+
+  click_all(tab, ["Move Bakery", "Return to the present"])
+  expect glance(tab) == ("", "36 coins", 20) and tab.count(css(".site")) == 0
+  expect text_of(tab, "#verdict h3") == "Everyone is there by 8:20:14"
+}
+
+test "going back to the year that's being visited puts down a road, and alone is no step" {
+  set_time_limit(120s)
+  tab = finish_last_year()
+  click_all(tab, ["Album", "Go back to year 8"])
+  click_tile(tab, 3, 6)
+  expect tab.count(css(".anchor")) == 1
+  click_all(tab, ["Album", "Go back to year 8"])
+  expect tab.count(css(".anchor")) == 0
+  tab.click("Undo")
+  expect glance(tab) == ("", "37 coins", 19)
+}
+
+test "a drag that began on a visit builds nothing in the present, if another tab returns" {
+  set_time_limit(120s)
+  one = finish_last_year()
+  click_all(one, ["Album", "Go back to year 8"])
+  other = open_game()
+  player.begin_drag(one, [(3, 6), (4, 6)])
+  expect glance(one) == ("Visiting year 8", "36 coins", 20)
+  other.click("Return to the present")
+  one.pointer_up()
+  expect glance(one) == ("", "37 coins", 19) and glance(other) == glance(one)
+}
+
+test "the second half of a double click on Go back isn't a click on the map" {
+  set_time_limit(120s)
+  tab = player.open_after_fine_years(2)
+  player.hover(tab, 3, 6)
+  tab.click("Album")
+  tab.double_click("Go back to year 2")
+  expect text_of(tab, "#visit p") == "Visiting year 2" and tab.count(css(".anchor")) == 0
+
+  // A later click on the same spot counts.
+  test_tabs.wait(600ms)
+  tab.pointer_down()
+  tab.pointer_up()
+  expect tab.count(css(".anchor")) == 1
+}
+
+test "on a phone the way back stays in view, and clear of the map" {
+  set_time_limit(120s)
+  (width, height) = each((360, 740), (568, 320))
+  tab = finish_last_year()
+  tab.resize(width, height)
+  click_all(tab, ["Album", "Go back to year 8", "Move Boatyard"])
+  (banner, map) = (tab.bounding_box(css("#visit")), tab.bounding_box(css("#map")))
+  expect banner.y == 0.0 and map.y >= banner.height and map.y + map.height <= F64(height)
+  expect not tab.overflows_horizontally(css("html"))
+}
