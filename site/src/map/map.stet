@@ -22,7 +22,8 @@ pub fn uncover(click: PointerEvent) { @uncovering_click = click }
 fn is_second_half(press: PointerEvent) -> Bool {
   first = @uncovering_click else return false
   press.time_stamp - first.time_stamp < double_click_ms
-    and (press.client_x - first.client_x).hypot(press.client_y - first.client_y) < double_click_pixels
+    and (press.client_x - first.client_x).hypot(press.client_y - first.client_y)
+      < double_click_pixels
 }
 
 // The event gives pixels on the screen, and the picture may be drawn at any size.

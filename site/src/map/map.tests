@@ -110,7 +110,7 @@ test "a round sign in front of a building takes the click, as large as it's draw
   tab = player.open_town(town)
   tab.click("Remove")
 
-  // The round sign is at (19.5, -37.5), and the yellow one at (0, -34).
+  // The round sign is at (19.5, -37.5).
   for (width, x, y, is_on_sign) in [
     (1440, 20.0, -30.0, true),
     (1440, -6.0, -34.0, false),
@@ -126,6 +126,17 @@ test "a round sign in front of a building takes the click, as large as it's draw
     expect (tab.count(css(".sign.slope")) == 0) == is_on_sign
     tab.click("Undo")
   }
+}
+
+test "a yellow sign in front of a building lets the click through" {
+  var town = Town(year: 2)
+  town.build(:high_school, at(9, 6))
+  sketch.lay(edit town, :street, [(8, 5), (9, 6), (9, 5)])
+  tab = player.open_town(town)
+  expect tab.attribute(css(".sign.corner"), "transform") == "translate(754.0 446.0) scale(1)"
+  tab.click("Remove")
+  click_point(tab, Point { x: 748.0, y: 444.0 })
+  expect stock(tab) == (0, 2, "26 coins")
 }
 
 test "a right click on a building isn't held against the next press" {

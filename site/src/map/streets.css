@@ -14,7 +14,3 @@
 .slope path { fill: #d23f31; }
 .slope circle { fill: white; stroke: #d23f31; stroke-width: 3.2; }
 .corner path { fill: #ffd24d; stroke: var(--ink); stroke-width: 1.3; stroke-linejoin: round; }
-
-@media (max-width: 520px), (max-height: 520px) {
-  .sign > * { scale: 1.6; }
-}
