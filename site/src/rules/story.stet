@@ -59,7 +59,11 @@ pub Progress is Json
 
 pub fn Progress.new() -> Progress { Progress { town: first_town(1) } }
 
-pub fn Progress.on_map(self) -> Town { @visit else @town }
+pub fn Progress.on_map(self) -> Town {
+  claim if @visit is some(visited) { identical(result, visited) } else { identical(result, @town) }
+
+  @visit else @town
+}
 
 pub fn Progress.rebuild(edit self, take changed: Town) {
   require changed.year == @on_map().year
@@ -93,6 +97,26 @@ pub fn Progress.return_to_present(edit self) {
   @visit = none
 }
 
+// The album has the same time and the same town for this year.
+spec fn is_same_page(before: Progress, after: Progress, year: Year) -> Bool {
+  after.times.get(year) == before.times.get(year)
+    and identical(after.towns.get(year), before.towns.get(year))
+}
+
+// The album has a town for this year, and its quickest trip takes just the time that's with it.
+spec fn is_true_page(progress: Progress, year: Year) -> Bool {
+  kept = progress.towns.get(year) else return false
+  seconds = progress.times.get(year) else return false
+  kept.year == year and any points: List<ride.Waypoint> {
+    plan.is_quickest_trip(kept, points) and plan.end_of(points).clock == seconds
+  }
+}
+
+spec fn earns_its_place(progress: Progress, year: Year, seconds: Int) -> Bool {
+  best = progress.times.get(year) else return true
+  if progress.towns.has(year) { seconds < best } else { seconds <= best }
+}
+
 // Finishes the year that's on the map. A visited year or the last one can be finished again and
 // again, and its quickest time is the one that counts.
 pub fn Progress.finish_year(edit self) {
@@ -117,6 +141,23 @@ pub fn Progress.finish_year(edit self) {
     }
   }
 
+  // The town goes in with a new or a quicker time. On a tie, it only fills a gap.
+  claim if has_trip {
+    any points: List<ride.Waypoint> {
+      plan.is_quickest_trip(ridden, points)
+        and if earns_its_place(old self, ridden.year, plan.end_of(points).clock) {
+          @towns.get(ridden.year) is some(kept) and identical(kept, ridden)
+        } else {
+          is_same_page(old self, self, ridden.year)
+        }
+    }
+  }
+
+  // No time is ever put beside a town that doesn't make it.
+  claim every year: Year {
+    is_same_page(old self, self, year) or is_true_page(self, year)
+  }
+
   // Finishing never makes a time in the album slower, or takes a star away.
   claim every year, before in old @times {
     @times.get(year) is some(after)
@@ -124,9 +165,7 @@ pub fn Progress.finish_year(edit self) {
       and chapter(year).stars(after) >= chapter(year).stars(before)
   }
 
-  claim every year: Year {
-    year == ridden.year or @times.get(year) == old @times.get(year)
-  }
+  claim every year: Year { year == ridden.year or is_same_page(old self, self, year) }
 
   claim identical(@town.roads, old @town.roads) and identical(@town.sites, old @town.sites)
 
