@@ -1,4 +1,4 @@
-// A small map of a town, for the album. The land is pale and the buildings are large, so that one
+// A small map of a town, for the album. The land is plain and the buildings are large, so that one
 // town can be told from another.
 import ../rules/town { Town }
 import ../rules/valley
@@ -17,7 +17,7 @@ pub view Miniature(town: Town) {
     role="img"
     aria-label="A map with {pieces} of road: {names}"
   >
-    <g opacity="0.6"><terrain.Land/></g>
+    <terrain.PlainLand/>
     <streets.Roads town={town}/>
     for tile in (town.sites.values() + [valley.home]).sorted() {
       <g transform="{layout.center(tile).translation()} scale(1.4)">

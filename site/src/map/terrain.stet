@@ -28,6 +28,21 @@ pub view Land() {
   for tile in 0..hex.tile_count { <Plot tile={tile}/> }
 }
 
+// The land in flat colors, which is quick to draw many times. Each tile's top reaches down as far
+// as its walls would.
+pub view PlainLand() {
+  for tile in 0..hex.tile_count {
+    center = layout.center(tile)
+    depth = F64(valley.height(tile)) * layout.terrace_height
+    outline = corners.map(
+      corner => center.plus(corner.x, corner.y + if corner.y > 0.0 { depth } else { 0.0 })
+    )
+    <g class="{valley.cover(tile).name} level-{valley.height(tile)}">
+      <path class="top" d={layout.path_through(outline)}/>
+    </g>
+  }
+}
+
 // One of the two walls that face the viewer. `side` is -1 for the left and 1 for the right.
 fn wall(tile: Tile, side: F64) -> Text {
   depth = bedrock + F64(valley.height(tile)) * layout.terrace_height
