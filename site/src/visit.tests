@@ -250,3 +250,10 @@ test "on a phone the way back stays in view, and clear of the map" {
   expect banner.y == 0.0 and map.y >= banner.height and map.y + map.height <= F64(height)
   expect not tab.overflows_horizontally(css("html"))
 }
+
+test "nothing that's clicked or typed at random breaks a visit" {
+  set_time_limit(120s)
+  tab = player.open_after_fine_years(8)
+  click_all(tab, ["Album", "Go back to year 3", "Put it in the album"])
+  expect tab.run_random_steps(40) succeeds
+}
