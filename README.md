@@ -26,7 +26,8 @@ It's written in Stet, whose pages are experimental. This one has only been tried
 - The last year can be finished again, and so can any year that you go back to. While the trip on
   the map is slower than the album's, the verdict gives your best time too.
 - A yellow sign stands beside every sharp corner, and never covers another sign's number. One may
-  stand for several corners.
+  stand for several corners. A sign that has no room between its two roads moves to the nearest spot
+  that has. Round signs stay where they are, and on a phone they can overlap each other.
 - Only the main mouse button builds or removes. The arrow keys work on the map too, and Enter acts
   on the tile under the cursor. The town is saved in your browser.
 
@@ -38,6 +39,7 @@ It's written in Stet, whose pages are experimental. This one has only been tried
 - **Go back to year 1**, under a finished year's picture, puts that town on the map, with that
   year's coins, riders, stops and targets. On a visit, **Put it in the album** finishes the visited
   year and opens the album, and the visit goes on.
+- The second half of a double click on **Go back** isn't a click on the map.
 - **Return to the present** brings back the present year and town as they were left. It drops work
   that wasn't put in the album, without asking, and so does going back during a visit, even to the
   same year. Going or returning puts down a building in hand or a half-drawn road.
@@ -125,10 +127,18 @@ These hold for every town and every year. The claims are in [site/src/rules](sit
   trip's time for that year, unless it already had a quicker one, and the other years' times and all
   that's built stay as they were. Stars go by that year's targets. (story.stet)
 - **Finishing a year never makes a time in the album slower,** or takes a star away. (story.stet)
+- **A town that's put in the album takes exactly the time that's put with it,** in its own year. It
+  goes in with a first or a quicker time, or with an equal one if the year has no town. Otherwise
+  that year's time and town both stay. (story.stet)
+- **Building or finishing on a visit leaves the present town and year alone,** and every other
+  year's time and town. Going back and returning change only the visit. A visit starts from the
+  album's town, if it has one, and goes on after a finish. (story.stet)
 
-One thing is proved of the page itself: **it starts over only after the player has said yes**
-(app.stet). Otherwise the proofs stop at the rules. They don't say that the page passes a rule the
-right town or year, or draws its answer.
+Two things are proved of the page itself. **It starts over only after the player has said yes**
+(app.stet). And **no yellow sign is placed on the number of a sign that's drawn before it,** given
+where the round signs are and how large a sign and its number are (map/signposts.stet). That the
+drawing matches those is only tested. Otherwise the proofs stop at the rules. They don't say that
+the page passes a rule the right town or year, or draws its answer.
 
 ## What's only tested
 
@@ -140,13 +150,18 @@ right town or year, or draws its answer.
 - The path that a gesture makes, which is tried on every piece of road that the valley can take.
 - Which building or sign a press is on. That's tried in Chromium, at the corners of all eleven
   buildings' drawings.
+- That a visit to a year with no town starts from the lane, and that saved towns are checked.
+- That each sharp corner has a yellow sign within 50 of the map's units, where a tile is 78 wide. On
+  a phone, where signs are larger, it's 80. That's tried on generated towns that are full of roads.
 - Which reason is given for a refusal, and that a ramp is advised only where one can be built.
 - All that the page draws and does: the wording, signs, playback, gestures, keys, mouse buttons,
-  album, Undo and saving, and that a game that the first version saved still opens.
+  album, visits, Undo and saving, and that games that earlier versions saved still open.
 
 rules/model.tests is a second, plain timer of towns, with its own family, grid and search. It shares
 only the town, the names of places and the land's heights. The tests compare it with the eight
 three-star towns, with hundreds of generated ones, and with two that are drawn on the page.
+rules/story.tests plays generated games of building, finishing and visiting against a plain album
+that's timed by it.
 
 ## Saved games
 
@@ -167,8 +182,8 @@ The owner has accepted two limits:
 ## The code
 
 In site/src, rules/ has no vars or views. game.stet, editor.stet and playback.stet hold the state,
-stroke.stet turns a click or a drag into tiles, map/ draws the valley, and panel/ draws what's
-beside it. The lemmas are in rules/proofs.
+stroke.stet turns a click or a drag into tiles, map/ draws the valley and the album's small maps,
+and panel/ draws what's beside it. The lemmas are in rules/proofs.
 
 The page uses Stet's look, icons, dialog, tooltips, shortcuts and extra/undo. It leaves these parts:
 
