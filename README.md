@@ -11,6 +11,12 @@ It's written in Stet, whose pages are experimental. This one has only been tried
     stet prove
     stet test
 
+## A question for the owner
+
+What should **Use this town** do with a town that costs more than the year has? Year 2's three-star
+town costs 19 coins, and year 1 has 16. A whole copy would overspend, and a part of one wouldn't be
+its picture. So for now it's refused: the button is disabled, and the picture gives both figures.
+
 ## How to play
 
 - Press **Build** beside a stop, and click a glowing tile. Buildings are free, and free to move.
@@ -39,12 +45,19 @@ It's written in Stet, whose pages are experimental. This one has only been tried
 - **Go back to year 1**, under a finished year's picture, puts that town on the map, with that
   year's coins, riders, stops and targets. On a visit, **Put it in the album** finishes the visited
   year and opens the album, and the visit goes on.
-- The second half of a double click on **Go back** isn't a click on the map.
+- After **Put it in the album** or **Finish the album**, the album opens at that year's picture.
+  **Back to town** stays in view as the album scrolls.
+- **Use this town**, under a picture that has a map, closes the album and copies that town's roads
+  and buildings to the map, in place of all that's there, without asking. You stay in the present or
+  on your visit, in the same year. The old roads give their coins back, and the new ones cost what
+  they always do. A town that costs more than all of this year's coins can't be used.
+- A copy needn't have a trip. Buildings that this year doesn't need come too, and are faded.
+- The second half of a double click on **Go back** or **Use this town** isn't a click on the map.
 - **Return to the present** brings back the present year and town as they were left. It drops work
   that wasn't put in the album, without asking, and so does going back during a visit, even to the
-  same year. Going or returning puts down a building in hand or a half-drawn road.
-- Going back, returning, and a finish that changes the album are each one step for Undo. What
-  changes nothing is no step. A visit survives a reload, and other tabs follow it.
+  same year. Going, returning or copying puts down a building in hand or a half-drawn road.
+- Going back, returning, copying, and a finish that changes the album are each one step for Undo.
+  What changes nothing is no step. A visit or a copy survives a reload, and other tabs follow it.
 - **Start a new town** asks first, and clears the visit and the album's towns too.
 - A year that was finished before the album kept towns has its time and stars, and no map. A visit
   to it starts from a new game's lane and two schools. Until it has a town, an equal time puts one
@@ -56,6 +69,8 @@ These must always hold:
   year in the album.
 - A town that's put in the album, ridden in its year, takes exactly the time that's shown with it,
   and no finish makes that time slower.
+- A copy has exactly the roads and buildings of its picture.
+- Copying changes neither the year nor the album, and on a visit it leaves the present alone.
 
 ## The rules
 
