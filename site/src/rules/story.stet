@@ -97,6 +97,30 @@ pub fn Progress.return_to_present(edit self) {
   @visit = none
 }
 
+// Copies the album's town for this year to the map, in place of all that's there. A later year's
+// town may cost more than the year on the map has, and then nothing changes.
+pub fn Progress.use_town(edit self, year: Year) {
+  spec before = old @on_map()
+
+  // The copy is exact, and is paid for by the coins in hand and those that the old roads give back.
+  claim if @towns.get(year) is some(kept) and kept.cost() <= before.coins() + before.cost() {
+    identical(@on_map().roads, kept.roads)
+      and identical(@on_map().sites, kept.sites)
+      and @on_map().coins() == before.coins() + before.cost() - kept.cost()
+  } else {
+    identical(self, old self)
+  }
+
+  // The player stays where they were, and nothing is lost but what was on the map.
+  claim @on_map().year == before.year and (@visit is none) == (old @visit is none)
+  claim identical(@times, old @times) and identical(@towns, old @towns)
+  claim if old @visit is not none { identical(@town, old @town) }
+
+  pictured = @towns.get(year) else return
+  copied = pictured.in_year(@on_map().year) else return
+  @rebuild(copied)
+}
+
 // The album has the same time and the same town for this year.
 spec fn is_same_page(before: Progress, after: Progress, year: Year) -> Bool {
   after.times.get(year) == before.times.get(year)

@@ -74,7 +74,35 @@ test "a year that hasn't been finished can't be visited" {
   expect progress == before
 }
 
-type Play = build(seed: u32) | finish | go_back(Year) | come_back | reload
+// What the three-star towns' roads cost, from the first year on.
+const fine_costs = [10, 19, 18, 20, 20, 32, 36, 33]
+
+test "any year's town is copied whole to a year that can pay for it, and to no other" {
+  (from, to): (Year, Year) = (each(1..=last_year), each(1..=last_year))
+  var progress = Progress { town: town_along(8, "w w bakery") }
+  progress.times[from] = 999
+  progress.times[to] = 999
+  progress.towns[from] = town_along(from, fine_town(from).0)
+  progress.visit = town_along(to, "se se nursery")
+  before = copy progress
+  progress.use_town(from)
+  if (from, to) is (2..=8, 1) | (6..=8, 2) | (7, 3) {
+    expect progress == before
+  } else {
+    expect progress == Progress { ..before, visit: town_along(to, fine_town(from).0) }
+    expect progress.on_map().coins() == Town(year: to).coins() - fine_costs[from - 1]
+  }
+}
+
+test "a year that has no town in the album has nothing to copy" {
+  var progress = Progress { town: town_along(2, fine_town(2).0) }
+  progress.times[1] = 659
+  before = copy progress
+  progress.use_town(each(1, 2, 8))
+  expect progress == before
+}
+
+type Play = build(seed: u32) | finish | go_back(Year) | come_back | use_town(Year) | reload
 
 // The game as the ticket tells it, timed by model.tests. It has to keep its own rules.
 data PlainGame { present: Town, visit: Town? = none, album: Map<Year, (Int, Town?)> = Map() }
@@ -92,14 +120,28 @@ fn PlainGame.finish(edit self) {
   if @visit is none { @present.grow_older() }
 }
 
-// The game starts as an older save, which has the three-star times and no towns.
-test "any game agrees with a plain one" (present: Year, plays: [Play; 16]) {
+// Draws the picture again on a clear map, piece by piece, and gives up if the coins run out.
+fn PlainGame.use_town(edit self, year: Year) {
+  some((_, some(pictured))) = @album.get(year) else return
+  var drawn = Town(year: (@visit else @present).year)
+  for link, road in pictured.roads {
+    drawn.lay(link, road) catch :too_dear { return }
+  }
+
+  for place, tile in pictured.sites { drawn.build(place, tile) }
+  if @visit is none { @present = drawn } else { @visit = drawn }
+}
+
+// The game starts with the three-star times. Those before `first_kept` are from an older save, and
+// have no towns.
+test "any game agrees with a plain one" (present: Year, first_kept: Year, plays: [Play; 16]) {
   set_time_limit(120s)
   var progress = Progress { town: town_along(present, fine_town(present).0) }
   var plain = PlainGame { present: progress.town }
   for year in 1..present {
     progress.times[year] = u32(fine_town(year).1)
-    plain.album[year] = (fine_town(year).1, none)
+    if year >= first_kept { progress.towns[year] = town_along(year, fine_town(year).0) }
+    plain.album[year] = (fine_town(year).1, progress.towns.get(year))
   }
 
   for play in plays {
@@ -122,6 +164,10 @@ test "any game agrees with a plain one" (present: Year, plays: [Play; 16]) {
       :come_back => {
         progress.return_to_present()
         plain.visit = none
+      }
+      :use_town(year) => {
+        progress.use_town(year)
+        plain.use_town(year)
       }
       :reload => progress = json.decode<Progress>(json.encode(progress))
     }

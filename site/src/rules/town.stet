@@ -49,7 +49,17 @@ pub fn Town.new(year: Year = 1) -> Town { Town { year } }
 pub fn Town.coins(self) -> Int {
   claim result >= 0 and result + @roads.values().sum(price) == budget(@year)
 
-  budget(@year) - @roads.values().sum(price)
+  budget(@year) - @cost()
+}
+
+pub fn Town.cost(self) -> Int { @roads.values().sum(price) }
+
+// The same roads and buildings in another year, or none if that year's coins can't pay for them.
+pub fn Town.in_year(self, year: Year) -> Town? {
+  claim (result is none) == (@roads.values().sum(price) > budget(year))
+
+  if @cost() > budget(year) { return none }
+  Town { ..self, year }
 }
 
 // The slope of the road from one tile to the next, or none if no road joins them.
