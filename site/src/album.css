@@ -10,6 +10,7 @@ h2 { font-size: 1.7rem; }
 figure { display: grid; gap: 6px; margin: 0; padding: 8px; background: white; box-shadow: 0 2px 6px #4a3a1c30; rotate: -1deg; }
 figure:nth-child(even) { rotate: 1.2deg; }
 figcaption { display: grid; margin: 0 4px; color: var(--ink); font-size: 14px; }
+.too-dear { margin: 0 4px; font-size: 14px; }
 
 .blank {
   display: grid;

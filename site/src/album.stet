@@ -10,6 +10,7 @@ import ./rules/family { Year, last_year }
 import ./rules/ride
 import ./rules/scene { Scene }
 import ./rules/story
+import ./rules/town { Town, budget }
 import ./wording
 
 var is_open = false
@@ -23,6 +24,12 @@ fn go_back(year: Year, click: PointerEvent) {
   @is_open = false
   map.uncover(click)
   editor.go_back(year)
+}
+
+fn use_town(year: Year, click: PointerEvent) {
+  @is_open = false
+  map.uncover(click)
+  editor.use_town(year)
 }
 
 pub view Stars(count: Int) {
@@ -84,7 +91,7 @@ view Photo(year: Year) {
         year={year}
       />
       <figcaption>
-        <strong>"{year}. {chapter.title}"</strong>
+        <strong id="title-{year}">"{year}. {chapter.title}"</strong>
         <span class="result">
           "{wording.time_of_day(seconds)} "<Stars count={stars}/>
         </span>
@@ -93,9 +100,27 @@ view Photo(year: Year) {
         }
       </figcaption>
       <button on.click={go_back(year, event)}>"Go back to year {year}"</button>
+      if game.towns.get(year) is some(town) { <UseButton town={town}/> }
     } else {
       <div class="blank">"Year {year}"</div>
       <figcaption class="muted">"Still to come"</figcaption>
     }
   </figure>
+}
+
+view UseButton(town: Town) {
+  live is_too_dear = town.in_year(game.year) is none
+
+  <button
+    aria-describedby="title-{town.year}"
+    disabled={@is_too_dear}
+    on.click={use_town(town.year, event)}
+  >
+    "Use this town"
+  </button>
+  if @is_too_dear {
+    <p class="too-dear muted">
+      "Its roads cost {town.cost()} coins, and year {game.year} has only {budget(game.year)}."
+    </p>
+  }
 }

@@ -46,6 +46,7 @@ test "the help opens and closes" {
   tab = open_game()
   tab.press("?")
   expect tab.is_visible("Corners") and tab.is_visible("Go back for more stars")
+  expect tab.is_visible("Use a town again") and tab.has_text(css(".help"), "“Use this town” copies")
   tab.click("Back to town")
   expect not tab.is_visible("Corners")
 }

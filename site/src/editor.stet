@@ -73,6 +73,11 @@ pub fn go_back(year: Year) {
   game.go_back(year)
 }
 
+pub fn use_town(year: Year) {
+  put_down()
+  game.use_town(year)
+}
+
 pub fn return_to_present() {
   put_down()
   game.return_to_present()

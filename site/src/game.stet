@@ -29,6 +29,7 @@ pub live can_redo = @history.can_redo()
 pub fn rebuild(changed: Town) { step((edit progress) => progress.rebuild(changed)) }
 pub fn finish_year() { step((edit progress) => progress.finish_year()) }
 pub fn go_back(to: Year) { step((edit progress) => progress.go_back(to)) }
+pub fn use_town(from: Year) { step((edit progress) => progress.use_town(from)) }
 pub fn return_to_present() { step((edit progress) => progress.return_to_present()) }
 pub fn start_over() { step((edit progress) => progress = Progress()) }
 

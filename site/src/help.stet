@@ -47,6 +47,11 @@ view Help() {
         "and put it in the album. A visit never changes the present. Returning to the present drops "
         "work that isn't in the album, and Undo brings it back."
       </Topic>
+      <Topic title="Use a town again">
+        "In the album, “Use this town” copies a picture's roads and buildings to the map, in place of "
+        "all that's there. You stay in the same year, which has to have enough coins for the roads. "
+        "Buildings that it doesn't need are faded, and Undo brings back what you had."
+      </Topic>
       <Topic title="With a keyboard">
         "On the map, the arrow keys move from tile to tile, and Enter or Space clicks."
       </Topic>

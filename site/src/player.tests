@@ -3,6 +3,7 @@ import json { Json }
 import test_tabs { BrowserTab, css, open_tab }
 import ./map/layout { Point }
 import ./rules/family { Year }
+import ./rules/places { Place }
 import ./rules/sketch { at, fine_town, town_along }
 import ./rules/story { Progress }
 import ./rules/town { Town }
@@ -76,4 +77,28 @@ pub fn finish_first_town(tab: BrowserTab) {
   drag(tab, [(3, 2), (3, 1), (3, 0)])
   build(tab, "Bakery", 1, 3)
   drag(tab, [(2, 3), (1, 3)])
+}
+
+pub fn click_all(tab: BrowserTab, labels: [Str]) {
+  for label in labels { tab.click(label) }
+}
+
+pub fn move(tab: BrowserTab, title: Str, x: Int, y: Int) {
+  tab.click("Move {title}")
+  click_tile(tab, x, y)
+}
+
+// What the banner says, the coins, and the pieces of road on the map.
+pub fn glance(tab: BrowserTab) -> (Text, Text, Int) {
+  (text_of(tab, "#visit p"), text_of(tab, "#coins"), tab.count(css("#map .surface")))
+}
+
+pub fn stands_at(tab: BrowserTab, place: Place, x: Int, y: Int) -> Bool {
+  tab.attribute(css("#map [data-place={place.name}]"), "transform")
+    == layout.center(at(x, y)).plus(0.0, -7.0).translation()
+}
+
+// The times in the open album, and the pieces of road on its maps.
+pub fn pictures(tab: BrowserTab) -> (Text, Int) {
+  (text_of(tab, ".result"), tab.count(css(".miniature .surface")))
 }

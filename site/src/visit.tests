@@ -1,34 +1,11 @@
 import test_tabs { BrowserTab, css }
-import ./map/layout
-import ./player { build, click_tile, drag, finish_first_town, open_game, open_town, text_of }
-import ./rules/places { Place }
-import ./rules/sketch { at, fine_town, town_along }
+import ./player {
+  build, click_all, click_tile, drag, finish_first_town, glance, move, open_game, open_town,
+  pictures, stands_at, text_of,
+}
+import ./rules/sketch { fine_town, town_along }
 
 with test_tabs
-
-fn click_all(tab: BrowserTab, labels: [Str]) {
-  for label in labels { tab.click(label) }
-}
-
-fn move(tab: BrowserTab, title: Str, x: Int, y: Int) {
-  tab.click("Move {title}")
-  click_tile(tab, x, y)
-}
-
-// What the banner says, the coins, and the pieces of road on the map.
-fn glance(tab: BrowserTab) -> (Text, Text, Int) {
-  (text_of(tab, "#visit p"), text_of(tab, "#coins"), tab.count(css("#map .surface")))
-}
-
-fn stands_at(tab: BrowserTab, place: Place, x: Int, y: Int) -> Bool {
-  tab.attribute(css("#map [data-place={place.name}]"), "transform")
-    == layout.center(at(x, y)).plus(0.0, -7.0).translation()
-}
-
-// The times in the open album, and the pieces of road on its maps.
-fn pictures(tab: BrowserTab) -> (Text, Int) {
-  (text_of(tab, ".result"), tab.count(css(".miniature .surface")))
-}
 
 // Finishes the first town, begins on the second year, and opens the album.
 fn open_album_in_second_year() -> BrowserTab {
@@ -55,7 +32,7 @@ test "going back puts that year's town on the map, with its coins, riders and st
   expect tab.count(css(".miniature [data-place]")) == 4
   expect tab.count(css(".miniature [data-place=high_school]")) == 0
   expect text_of(tab, ".target") == "8:10:00 for another star"
-  expect text_of(tab, "figure button") == "Go back to year 1"
+  expect text_of(tab, "figure button") == "Go back to year 1 | Use this town"
 
   tab.click("Go back to year 1")
   expect tab.count(css(".album")) == 0 and glance(tab) == ("Visiting year 1", "9 coins", 7)

@@ -1,0 +1,203 @@
+import json
+import test_tabs { BrowserTab, css }
+import ./player { build, click_all, click_tile, drag, glance, move, open_game, stands_at, text_of }
+import ./rules/family { Year }
+import ./rules/sketch { fine_town, town_along }
+import ./rules/story { Progress }
+
+with test_tabs
+
+fn use_button(year: Year) -> Text {
+  css("figure:nth-child({year}) button", text: "Use this town")
+}
+
+fn use_town(tab: BrowserTab, year: Year) { click_all(tab, ["Album", use_button(year)]) }
+
+fn go_back(tab: BrowserTab, year: Year) { click_all(tab, ["Album", "Go back to year {year}"]) }
+
+fn years_to_use(tab: BrowserTab) -> List<Year> {
+  years: List<Year> = [1, 2, 3, 4, 5, 6, 7, 8]
+  years.filter(year => tab.count(use_button(year)) == 1)
+}
+
+// One year's time in the open album, and the pieces of road on its map.
+fn picture(tab: BrowserTab, year: Year) -> (Text, Int) {
+  figure = "figure:nth-child({year})"
+  (text_of(tab, "{figure} .result"), tab.count(css("{figure} .miniature .surface")))
+}
+
+fn expect_trip(tab: BrowserTab, time: Str) {
+  expect text_of(tab, "#verdict h3") == "Everyone is there by {time}"
+}
+
+test "a copy replaces the present town, and is one step for Undo however often it's made" {
+  set_time_limit(120s)
+  tab = open_game()
+  player.finish_first_town(tab)
+  tab.click("On to year 2")
+  drag(tab, [(3, 6), (4, 6)])
+  build(tab, "High School", 7, 1)
+  go_back(tab, 1)
+  tab.click("Ramp")
+  drag(tab, [(3, 2), (2, 1)])
+  tab.click("Street")
+  drag(tab, [(2, 1), (1, 1), (1, 2), (1, 3)])
+  move(tab, "Windmill", 1, 1)
+  click_all(tab, ["Put it in the album", "Back to town", "Return to the present", "Album"])
+  expect glance(tab) == ("", "20 coins", 8) and years_to_use(tab) == [1]
+
+  tab.click("Use this town")
+  expect tab.count(css(".album")) == 0 and tab.count(css("dialog[open]")) == 0
+  expect glance(tab) == ("", "15 coins", 11) and tab.has_text(css("#chapter"), "Year 2 of 8")
+  expect text_of(tab, "#load") == "269 kg 7 aboard" and stands_at(tab, :windmill, 1, 1)
+  expect tab.count(css("#map [data-place=high_school]")) == 0
+  expect text_of(tab, "#verdict h3") == "They can't reach the High School"
+  tab.click("Album")
+  expect picture(tab, 1) == ("8:08:55 ★★★", 11) and text_of(tab, "#star-count") == "★ 3"
+
+  click_all(tab, ["Use this town", "Undo"])
+  expect glance(tab) == ("", "20 coins", 8)
+  expect stands_at(tab, :windmill, 3, 0) and stands_at(tab, :high_school, 7, 1)
+  tab.click("Redo")
+  expect glance(tab) == ("", "15 coins", 11)
+}
+
+// Four years are finished with three stars, and the fifth's three-star town is on the map.
+fn open_fifth_year() -> BrowserTab {
+  var progress = Progress()
+  for year in 1..=5 {
+    progress.rebuild(town_along(year, fine_town(year).0))
+    if year < 5 { progress.finish_year() }
+  }
+
+  tab = open_game()
+  tab.store(:local, "seven-on-one-bicycle", json.encode(progress))
+  tab
+}
+
+test "a copy on a visit is ridden in the visited year, and leaves the album and the present alone" {
+  set_time_limit(120s)
+  tab = open_fifth_year()
+  go_back(tab, 3)
+  use_town(tab, 4)
+  expect glance(tab) == ("Visiting year 3", "13 coins", 14)
+  expect text_of(tab, "#load") == "285 kg 7 aboard"
+  expect tab.attribute(css("#map [data-place=music_school]"), "opacity") == "0.55"
+  expect tab.count(css("#map [data-place][opacity='0.55']")) == 1
+  expect_trip(tab, "8:12:49")
+  expect text_of(tab, "#best") == "Your best is 8:11:14."
+
+  tab.click("Album")
+  expect picture(tab, 3) == ("8:11:14 ★★★", 12) and text_of(tab, "#star-count") == "★ 12"
+  expect text_of(tab, "figure:nth-child(5) figcaption") == "Still to come"
+  click_all(tab, ["Back to town", "Return to the present"])
+  expect glance(tab) == ("", "25 coins", 14) and tab.has_text(css("#chapter"), "Year 5 of 8")
+  expect_trip(tab, "8:11:27")
+}
+
+test "a copy survives a reload, and other tabs follow it" {
+  set_time_limit(120s)
+  tab = open_fifth_year()
+  go_back(tab, 2)
+  use_town(tab, 3)
+  expect glance(tab) == ("Visiting year 2", "10 coins", 12)
+  expect_trip(tab, "8:20:08")
+  tab.reload()
+  other = open_game()
+  for seen in [tab, other] {
+    expect glance(seen) == ("Visiting year 2", "10 coins", 12)
+    expect_trip(seen, "8:20:08")
+  }
+
+  use_town(tab, 2)
+  for seen in [tab, other] {
+    expect glance(seen) == ("Visiting year 2", "9 coins", 11)
+    expect_trip(seen, "8:12:35")
+  }
+}
+
+test "a copy can fill a year that an older save has no town for, once it's put in the album" {
+  set_time_limit(120s)
+  tab = player.open_town(town_along(4, fine_town(4).0), times: [659, 1200, 1200])
+  click_all(tab, ["On to year 5", "Album"])
+  expect text_of(tab, "#star-count") == "★ 7" and years_to_use(tab) == [4]
+  tab.click("Go back to year 3")
+  expect glance(tab) == ("Visiting year 3", "29 coins", 4)
+  use_town(tab, 4)
+  expect glance(tab) == ("Visiting year 3", "13 coins", 14)
+  expect_trip(tab, "8:12:49")
+
+  go_back(tab, 3)
+  tab.click("Album")
+  expect glance(tab) == ("Visiting year 3", "29 coins", 4) and text_of(tab, "#star-count") == "★ 7"
+  expect tab.count(css("figure:nth-child(3) .miniature")) == 0
+  click_all(tab, ["Back to town", "Undo", "Put it in the album"])
+  expect picture(tab, 3) == ("8:12:49 ★★★", 14) and picture(tab, 4) == ("8:13:43 ★★★", 14)
+  expect text_of(tab, "#star-count") == "★ 9"
+}
+
+test "a town that costs more than the year has can't be used, and its picture says why" {
+  set_time_limit(120s)
+  tab = player.open_after_fine_years(8)
+  go_back(tab, 3)
+  tab.click("Album")
+  expect years_to_use(tab).filter(year => tab.is_disabled(use_button(year))) == [7]
+  expect text_of(tab, ".too-dear") == "Its roads cost 36 coins, and year 3 has only 33."
+
+  // The last year's town takes every coin.
+  tab.click(use_button(8))
+  tab.reload()
+  expect glance(tab) == ("Visiting year 3", "0 coins", 19) and tab.count(css(".alert")) == 0
+  go_back(tab, 1)
+  tab.click("Album")
+  expect years_to_use(tab).filter(year => tab.is_enabled(use_button(year))) == [1]
+  expect tab.count(css(".too-dear")) == 7
+}
+
+test "a double click makes one copy, and puts down the building in hand" {
+  set_time_limit(120s)
+  tab = player.open_town(town_along(8, fine_town(8).0))
+  click_all(tab, ["Finish the album", "Back to town"])
+  drag(tab, [(10, 1), (11, 0)])
+  move(tab, "Observatory", 11, 0)
+  tab.click("Move Bakery")
+  expect tab.count(css(".site")) > 0
+  tab.click("Album")
+  tab.double_click(use_button(8))
+  expect glance(tab) == ("", "37 coins", 19) and tab.count(css(".site, .anchor")) == 0
+  expect_trip(tab, "8:18:06")
+  tab.click("Undo")
+  expect glance(tab) == ("", "36 coins", 20)
+  expect_trip(tab, "8:20:14")
+}
+
+test "a copy that changes nothing puts down a half-drawn road, and starts no other" {
+  set_time_limit(120s)
+  tab = player.open_after_fine_years(2)
+  click_tile(tab, 3, 6)
+  expect tab.count(css(".anchor")) == 1
+  tab.click("Album")
+  tab.double_click(use_button(2))
+  expect tab.count(css(".anchor")) == 0 and tab.is_disabled("Undo")
+
+  // The button lay over the map, where a later click counts.
+  test_tabs.wait(600ms)
+  tab.pointer_down()
+  tab.pointer_up()
+  expect tab.count(css(".anchor")) == 1
+}
+
+test "the second half of a double click doesn't press the verdict's button, which lay beneath" {
+  set_time_limit(120s)
+  tab = open_fifth_year()
+  tab.resize(1440, 720)
+  beneath = tab.bounding_box("On to year 6")
+  tab.click("Album")
+  above = tab.bounding_box(use_button(4))
+  y = max(above.y, beneath.y) + 5.0
+  expect above.overlaps(beneath) and y < min(above.y + above.height, beneath.y + beneath.height)
+  tab.point_at(use_button(4), above.width / 2.0, y - above.y)
+  tab.double_click(use_button(4))
+  expect tab.has_text(css("#chapter"), "Year 5 of 8") and text_of(tab, "#star-count") == "★ 12"
+  expect tab.is_visible("Build the Boatyard") and tab.count(css(".site")) == 0
+}
