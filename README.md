@@ -46,7 +46,8 @@ its picture. So for now it's refused: the button is disabled, and the picture gi
   year's coins, riders, stops and targets. On a visit, **Put it in the album** finishes the visited
   year and opens the album, and the visit goes on.
 - After **Put it in the album** or **Finish the album**, the album opens at that year's picture.
-  **Back to town** stays in view as the album scrolls.
+  **Back to town** stays in view as the album scrolls, and so does the heading if there's room. A
+  phone that's held sideways is too low for a whole picture, and shows it from the top.
 - **Use this town**, under a picture that has a map, closes the album and copies that town's roads
   and buildings to the map, in place of all that's there, without asking. You stay in the present or
   on your visit, in the same year. The old roads give their coins back, and the new ones cost what

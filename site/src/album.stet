@@ -18,7 +18,10 @@ var is_open = false
 live is_complete = game.times.has(last_year)
 live star_count = game.times.map((year, seconds) => story.chapter(year).stars(seconds)).sum()
 
-pub fn open() { @is_open = true }
+pub fn open_at(year: Year) {
+  @is_open = true
+  Window.scroll_into_view("photo-{year}")
+}
 
 fn go_back(year: Year, click: PointerEvent) {
   @is_open = false
@@ -39,7 +42,7 @@ pub view Stars(count: Int) {
 }
 
 pub view AlbumButton() {
-  <button class="ghost" aria-label="Album" on.click={open()}>
+  <button class="ghost" aria-label="Album" on.click={@is_open = true}>
     <Icon name={icons.book_heart}/>"Album"<span id="star-count">"★ {@star_count}"</span>
   </button>
   if @is_open { <Album/> }
@@ -60,18 +63,16 @@ view Album() {
   }
 
   <Dialog class="album" aria-label="The family album" on.close={@is_open = false}>
-    <header>
-      <div>
-        <h2>
-          if @is_complete { "Eight years on one bicycle" } else { "The family album" }
-        </h2>
-        <p>
-          if @is_complete { "Theo is asking for a bicycle of his own. " }
-          "You've earned {@star_count} of {3 * last_year} stars."
-        </p>
-      </div>
-      <button autofocus on.click={@is_open = false}>"Back to town"</button>
-    </header>
+    <button class="back" autofocus on.click={@is_open = false}>"Back to town"</button>
+    <div class="heading">
+      <h2>
+        if @is_complete { "Eight years on one bicycle" } else { "The family album" }
+      </h2>
+      <p>
+        if @is_complete { "Theo is asking for a bicycle of his own. " }
+        "You've earned {@star_count} of {3 * last_year} stars."
+      </p>
+    </div>
     <div class="photos">
       for year in 1..=last_year { <Photo year={year}/> }
     </div>
@@ -82,7 +83,7 @@ view Album() {
 view Photo(year: Year) {
   chapter = story.chapter(year)
 
-  <figure>
+  <figure id="photo-{year}">
     if game.times.get(year) is some(seconds) {
       stars = chapter.stars(seconds)
       if game.towns.get(year) is some(town) { <Miniature town={town}/> }

@@ -1,5 +1,5 @@
 import test_tabs { BrowserTab, css }
-import ./player { build, drag, finish_first_town, open_game, open_town, text_of }
+import ./player { build, click_all, drag, finish_first_town, open_game, open_town, text_of }
 import ./rules/family { Year }
 import ./rules/sketch { fine_town, town_along }
 
@@ -156,4 +156,37 @@ test "a full album fits a phone" {
       expect box.x >= 0.0 and box.x + box.width <= F64(width) and box.width >= 200.0
     }
   }
+}
+
+// The whole of this year's picture is inside the album, below the heading and the way out.
+fn expect_in_view(tab: BrowserTab, year: Year, screen_height: Int) {
+  (album, back) = (tab.bounding_box(css(".album")), tab.bounding_box("Back to town"))
+  photo = tab.bounding_box(css("figure:nth-child({year})"))
+  expect 0.0 <= album.y <= back.y and back.y + back.height <= photo.y
+  expect not photo.overlaps(tab.bounding_box(css(".heading")))
+  expect photo.y + photo.height <= album.y + album.height <= F64(screen_height)
+}
+
+test "on a phone, the year that's put in the album is in view, and so is the way out" {
+  set_time_limit(120s)
+  (width, height, year) = each<(Int, Int, Year)>((390, 844, 7), (360, 640, 4), (320, 568, 1))
+  tab = player.open_after_fine_years(8)
+  tab.resize(width, height)
+  click_all(tab, ["Album", "Go back to year {year}", "Put it in the album"])
+  expect_in_view(tab, year, height)
+  expect tab.is_focused("Back to town")
+
+  // The Album button still opens it at the beginning.
+  click_all(tab, ["Back to town", "Album"])
+  expect tab.bounding_box(css(".heading")).y > 0.0 and tab.bounding_box(css("#photo-1")).y > 0.0
+}
+
+test "so is the last year when the album is finished, with the closing words if they fit" {
+  set_time_limit(120s)
+  (width, height) = each((390, 844), (1366, 680))
+  tab = open_town(town_along(8, fine_town(8).0), times: [600; 7])
+  tab.resize(width, height)
+  tab.click("Finish the album")
+  expect_in_view(tab, 8, height)
+  expect tab.bounding_box(css(".heading")).y >= tab.bounding_box(css(".album")).y
 }

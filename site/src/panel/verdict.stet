@@ -23,7 +23,7 @@ view Problem(trouble: Trouble) {
 }
 
 fn finish_year() {
-  if game.is_visiting or game.year == last_year { album.open() }
+  if game.is_visiting or game.year == last_year { album.open_at(game.year) }
   editor.pick(:road(:street))
   game.finish_year()
 }
