@@ -170,3 +170,28 @@ test "so is the town of a visit" {
 test "a town in the album has to have a time" {
   expect_opened(open_save_with(`"towns":[[2,{"year":2}]]`), false)
 }
+
+// What the version before copies saved, on a visit to year 1 that has just two streets.
+const saved_on_a_visit = """
+  \{"town":\{"year":2,"roads":[[\{"first":68,"second":81},"street"]],"sites":[["nursery",55]]},
+  "times":[[1,659]],
+  "towns":[[1,\{"year":1,"roads":[
+  [\{"first":68,"second":81},"street"],[\{"first":55,"second":68},"street"],
+  [\{"first":41,"second":55},"street"],[\{"first":29,"second":41},"street"],
+  [\{"first":16,"second":29},"street"],[\{"first":3,"second":16},"street"],
+  [\{"first":40,"second":41},"street"]],
+  "sites":[["nursery",55],["village_school",29],["windmill",3],["bakery",40]]}]],
+  "visit":\{"year":1,"roads":[
+  [\{"first":80,"second":81},"street"],[\{"first":79,"second":80},"street"]],"sites":[]}}
+  """
+
+test "a game that was saved on a visit opens as it was left, and its album's town can be used" {
+  tab = open_game()
+  tab.store(:local, "seven-on-one-bicycle", saved_on_a_visit)
+  tab.reload()
+  expect player.glance(tab) == ("Visiting year 1", "14 coins", 2)
+  player.click_all(tab, ["Return to the present", "Album"])
+  expect player.glance(tab) == ("", "27 coins", 1) and player.pictures(tab) == ("8:10:59 ★★☆", 7)
+  tab.click("Use this town")
+  expect player.glance(tab) == ("", "21 coins", 7)
+}
