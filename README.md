@@ -149,6 +149,11 @@ These hold for every town and every year. The claims are in [site/src/rules](sit
 - **Building or finishing on a visit leaves the present town and year alone,** and every other
   year's time and town. Going back and returning change only the visit. A visit starts from the
   album's town, if it has one, and goes on after a finish. (story.stet)
+- **A copy has exactly the roads and buildings of the album's town.** The old roads' coins come
+  back, and the new ones are paid for. It's made whenever those coins are enough, and otherwise
+  nothing changes. (story.stet)
+- **Copying changes neither the year nor the album.** It doesn't begin or end a visit, and on a
+  visit it leaves the present town alone. (story.stet)
 
 Two things are proved of the page itself. **It starts over only after the player has said yes**
 (app.stet). And **no yellow sign is placed on the number of a sign that's drawn before it,** given
@@ -171,13 +176,13 @@ the page passes a rule the right town or year, or draws its answer.
   a phone, where signs are larger, it's 80. That's tried on generated towns that are full of roads.
 - Which reason is given for a refusal, and that a ramp is advised only where one can be built.
 - All that the page draws and does: the wording, signs, playback, gestures, keys, mouse buttons,
-  album, visits, Undo and saving, and that games that earlier versions saved still open.
+  album, visits, copies, Undo and saving, and that games that earlier versions saved still open.
 
 rules/model.tests is a second, plain timer of towns, with its own family, grid and search. It shares
 only the town, the names of places and the land's heights. The tests compare it with the eight
 three-star towns, with hundreds of generated ones, and with two that are drawn on the page.
-rules/story.tests plays generated games of building, finishing and visiting against a plain album
-that's timed by it.
+rules/story.tests plays generated games of building, finishing, visiting and copying against a plain
+album that's timed by it.
 
 ## Saved games
 
