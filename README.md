@@ -111,15 +111,17 @@ Where the brief is silent, this is what was decided:
 
 ## What's proved
 
-These hold for every town and every year. The claims are in [site/src/rules](site/src/rules).
+These hold for every town and every year. They're proved of the game's rules, in
+[site/src/rules](site/src/rules). That the page hands a rule the right town, year or tiles, and
+draws its answer, is only tested.
 
 - **The family's moves are exactly those that the rules above allow,** and take the times above.
   rulebook.stet and geometry.stet state those rules apart from the code. (ride.stet, hex.stet)
 - **The trip is the quickest.** It keeps the rules, and no trip that does, in any order or by any
   roads, takes less time. If there's a trip at all, the family never gives up. (morning.stet)
-- **If no trip works, a stop is named.** Someone needs it, and either no ride gets there, or none
-  does with the riders who are left. In that second case each stop can be reached by some ride, and
-  no ride drops more riders than the one that's shown. (morning.stet, plan.stet)
+- **If no trip works, a stop is named** that someone needs and can't get to. Either no ride gets
+  there, or each stop can be reached but not all in one trip. Then the ride that's shown drops as
+  many riders as any can, and the rest can't get to that stop. (morning.stet, plan.stet)
 - **What's blamed is real.** The stop isn't built, or no road joins it to where the ride halts, or
   there's a hill or a corner there that's too much for those aboard. (morning.stet)
 - **Every town gets an answer.** The search ends and doesn't panic. That leaves out how long it
@@ -132,12 +134,13 @@ These hold for every town and every year. The claims are in [site/src/rules](sit
 - **A full bicycle can't take a steep hill or a sharp corner.** Hopping off never closes one, and a
   rider who's alone can take them all. (bicycle.stet)
 - **The town never overspends,** and its roads and buildings keep the rules for where they may go.
-  One that keeps them, and can be paid for, is never refused. (town.stet, roads.stet)
-- **A tool changes just the tiles that it's given,** and leaves every other road and building, and
-  the year, alone. Removing a road gives back its whole price. (tools.stet, town.stet)
-- **One click with Remove on a building takes that building, and no road,** even if the pointer
-  strays by up to 12 of the map's units. Finding which building is under the pointer is only tested,
-  as are the tiles of any other click or drag. (tools.stet, and stroke.stet in site/src)
+  A road or building that keeps them, and can be paid for, is never refused. (town.stet, roads.stet)
+- **A tool changes only the tiles that it's used on,** and leaves every other road and building, and
+  the year, alone. Removing a road gives back its whole price. Which road, building or tiles a click
+  or a drag is on isn't proved. (tools.stet, town.stet)
+- **One click with Remove on a building takes that building, and no road.** The pointer may slip by
+  up to 12 of the map's units, which is about 4 pixels on a phone. A longer slip is a drag, and may
+  take a road instead. (tools.stet, and stroke.stet in site/src)
 - **A road tool complains if a piece can't be built as asked,** and only then. (tools.stet)
 - **A year can be finished if it has a trip,** and not otherwise. The album then has the quickest
   trip's time for that year, unless it already had a quicker one, and the other years' times and all
@@ -155,11 +158,13 @@ These hold for every town and every year. The claims are in [site/src/rules](sit
 - **Copying changes neither the year nor the album.** It doesn't begin or end a visit, and on a
   visit it leaves the present town alone. (story.stet)
 
-Two things are proved of the page itself. **It starts over only after the player has said yes**
-(app.stet). And **no yellow sign is placed on the number of a sign that's drawn before it,** given
-where the round signs are and how large a sign and its number are (map/signposts.stet). That the
-drawing matches those is only tested. Otherwise the proofs stop at the rules. They don't say that
-the page passes a rule the right town or year, or draws its answer.
+Two things are proved of the page itself, in site/src:
+
+- **Start a new town clears the game only after the player has said yes.** Redo can clear it again
+  without asking, and a save that can't be opened gives way to a new game. (app.stet)
+- **No yellow sign covers another sign's number.** What's proved is that each is put where a check
+  for overlaps finds none. That check, and that it matches the drawing, are only tested.
+  (map/signposts.stet)
 
 ## What's only tested
 
