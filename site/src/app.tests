@@ -1,4 +1,5 @@
-import test_tabs { css, open_tab }
+import test_tabs { BrowserTab, css, open_tab }
+import ./player
 
 with test_tabs
 
@@ -56,4 +57,19 @@ test "in any window, the whole map can be seen at once, with room beside it to s
       expect (map.height - map.width * 716.0 / 1080.0).abs() < 1.0
     }
   }
+}
+
+fn map_width(tab: BrowserTab) -> F64 { tab.bounding_box(css("#map")).width }
+
+test "a large phone that's held sideways gets as large a map as a smaller one" {
+  set_time_limit(120s)
+  (width, height, least) = each((863, 360, 434.0), (915, 412, 497.0), (932, 430, 519.0))
+  tab = player.open_on_touch_screen(width, height)
+  at_first = map_width(tab)
+  expect at_first.round() >= least
+  tab.click("Remove")
+  expect map_width(tab) == at_first
+  tab.click("Bridge")
+  player.tap_tile(tab, 3, 6)
+  expect tab.count(css(".anchor")) == 1 and map_width(tab) == at_first
 }

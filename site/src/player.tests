@@ -1,6 +1,6 @@
 // Helpers that use the page as a player would. A tile is written as (column, row).
 import json { Json }
-import test_tabs { BrowserTab, css, open_tab }
+import test_tabs { BrowserTab, css, open_blank_tab, open_tab }
 import ./map/layout { Point }
 import ./rules/family { Year }
 import ./rules/places { Place }
@@ -11,6 +11,14 @@ import ./rules/town { Town }
 pub fn open_game() -> BrowserTab {
   tab = open_tab("/")
   tab.resize(1440, 900)
+  tab
+}
+
+pub fn open_on_touch_screen(width: Int, height: Int) -> BrowserTab {
+  tab = open_blank_tab()
+  tab.add_touch_screen()
+  tab.resize(width, height)
+  tab.visit("/")
   tab
 }
 
@@ -52,6 +60,12 @@ pub fn click_point(tab: BrowserTab, point: Point) {
 }
 
 pub fn click_tile(tab: BrowserTab, x: Int, y: Int) { click_point(tab, layout.center(at(x, y))) }
+
+pub fn tap_tile(tab: BrowserTab, x: Int, y: Int) {
+  point = layout.center(at(x, y))
+  tab.finger_down(css("#map"), point.x, point.y)
+  tab.finger_up()
+}
 
 // Drags through these tiles, and doesn't let go.
 pub fn begin_drag(tab: BrowserTab, tiles: [(Int, Int)]) {
