@@ -1,5 +1,6 @@
 import test_tabs { BrowserTab, css, open_tab }
 import ./player
+import ./rules/sketch
 
 with test_tabs
 
@@ -72,4 +73,40 @@ test "a large phone that's held sideways gets as large a map as a smaller one" {
   tab.click("Bridge")
   player.tap_tile(tab, 3, 6)
   expect tab.count(css(".anchor")) == 1 and map_width(tab) == at_first
+}
+
+// The map's width in windows of every shape, and on both sides of each size where the layout turns.
+fn map_widths(tab: BrowserTab) -> List<(Int, Int, F64)> {
+  var found = List<(Int, Int, F64)>()
+  for width in [360, 521, 860, 861, 940, 1024, 1200, 1201, 1920] {
+    for height in [320, 430, 520, 521, 600, 900] {
+      tab.resize(width, height)
+      found.push((width, height, map_width(tab)))
+    }
+  }
+
+  found
+}
+
+test "in any window, the map is at least 340 pixels wide, even under a warning" {
+  set_time_limit(120s)
+  tab = player.open_on_touch_screen(1440, 900)
+  if each(false, true) {
+    tab.store(:local, "seven-on-one-bicycle", "scribble")
+    tab.reload()
+    expect tab.count(css("header .alert")) == 1
+  }
+
+  expect map_widths(tab).filter(((_, _, map)) => map < 340.0) == []
+}
+
+test "in any window, the map keeps its size whatever the line under the tools says" {
+  set_time_limit(120s)
+  tab = player.open_town(sketch.town_along(8, "e e"))
+  at_first = map_widths(tab)
+  for label in ["Remove", "Build Music School", "Bridge"] {
+    tab.click(label)
+    if label == "Bridge" { player.click_tile(tab, 3, 6) }
+    for i, size in map_widths(tab) { expect size == at_first[i] }
+  }
 }
