@@ -36,6 +36,9 @@ its picture. So for now it's refused: the button is disabled, and the picture gi
   that has. Round signs stay where they are, and on a phone they can overlap each other.
 - Only the main mouse button builds or removes. The arrow keys work on the map too, and Enter acts
   on the tile under the cursor. The town is saved in your browser.
+- In a window that's at most 860 pixels wide or 520 high, the panel is under the map, and the page
+  scrolls. The whole map always fits on the screen, and keeps its size whatever is in hand. In any
+  window of 360 by 320 or more, it's at least 340 pixels wide.
 
 ## The album, and visits
 

@@ -7,7 +7,7 @@ main {
 
 .valley {
   display: grid;
-  grid-template: auto minmax(0, 1fr) auto auto / minmax(0, 1fr);
+  grid-template: auto minmax(228px, 1fr) auto auto / minmax(0, 1fr);
   gap: 8px;
   padding: 14px 20px 12px;
   background: linear-gradient(#c5e4ee, #e8f1e4 35%, #f8ecd0);
@@ -46,9 +46,11 @@ aside {
   background: var(--paper);
 }
 
-@media (max-width: 860px) {
+/* A narrow or low window scrolls, with the panel under the map. */
+@media (max-width: 860px), (max-height: 520px) {
   main { display: block; height: auto; }
-  .valley { grid-template-rows: none; padding-inline: 8px; }
+  /* The margins give way to a scroll bar before the map does. */
+  .valley { grid-template-rows: none; padding-inline: clamp(0px, (100% - 344px) / 2, 8px); }
   /* A finger on the map builds, so the map has to leave room to scroll by. */
   .stage { width: 100%; max-height: 80svh; aspect-ratio: 1080 / 716; }
   aside { border-left: none; }

@@ -30,11 +30,17 @@
 }
 
 #coins { display: flex; gap: 6px; align-items: center; min-width: 6em; font-weight: 700; }
-#hint { min-height: 1.5em; text-align: center; color: #5d5348; }
+
+/* The map gets the room that's left, so this can't grow with its words. */
+#hint { height: 1.5em; text-align: center; color: #5d5348; }
 #hint.refused { color: #a82f1e; font-weight: 700; }
+
+@media (max-width: 1200px) {
+  #hint { height: 3em; }
+}
 
 @media (max-width: 520px) {
   .tools button { gap: 4px; padding-inline: 9px; }
   .tools :global(svg) { display: none; }
-  #hint { min-height: 3em; }
+  #hint { height: auto; min-height: 3em; }
 }
