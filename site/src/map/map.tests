@@ -164,3 +164,20 @@ test "a road tool starts from the ground behind a building" {
   expect stock(tab) == (5, 12, "8 coins")
   expect tab.count(css(".surface[d='M 442.0 241.0 L 520.0 241.0']")) == 1
 }
+
+test "a click on a street in plain view takes that piece, and no building or other piece" {
+  tab = player.open_game()
+  tab.click("Remove")
+  for (tile, x, y, left) in [
+    (at(3, 4), 9.0, 13.0, (2, 3, "13 coins")),
+    (at(3, 2), -9.0, 15.0, (2, 3, "13 coins")),
+    (at(3, 5), -8.0, 12.0, (2, 3, "13 coins")),
+    // A tile's center stands for the whole tile.
+    (at(3, 5), 0.0, 0.0, (2, 2, "14 coins")),
+    (at(3, 4), 0.0, 0.0, (1, 4, "12 coins")),
+  ] {
+    click_point(tab, layout.center(tile).plus(x, y))
+    expect stock(tab) == left
+    tab.click("Undo")
+  }
+}
