@@ -1,7 +1,8 @@
 import test_tabs { BrowserTab, css }
 import ../player { click_point, point_at, text_of }
+import ../rules/hex { Tile }
 import ../rules/places { Place }
-import ../rules/roads { Link }
+import ../rules/roads { Link, Road }
 import ../rules/sketch { at, fine_town, town_along }
 import ../rules/town { Town }
 
@@ -179,5 +180,49 @@ test "a click on a street in plain view takes that piece, and no building or oth
     click_point(tab, layout.center(tile).plus(x, y))
     expect stock(tab) == left
     tab.click("Undo")
+  }
+}
+
+// The point that's `along` a piece as it's drawn, and `aside` from its middle line.
+fn on_road(road: Road, from: Tile, to: Tile, along: F64, aside: F64) -> Point {
+  share = along / layout.center(from).distance(layout.center(to))
+  here = streets.point_along(road, from, to, share)
+  ahead = streets.point_along(road, from, to, share + 0.01)
+  scale = aside / here.distance(ahead)
+  here.plus((here.y - ahead.y) * scale, (ahead.x - here.x) * scale)
+}
+
+test "a click on any part of any kind of road takes that piece alone, but for a tile's center" {
+  set_time_limit(120s)
+
+  // Each piece has a bend or a building at each end. At a sharp corner, roads cover each other.
+  town = town_along(8, "ne e^ se e e se e ne high_school e home nw nw bakery ne")
+  (road, one, other, half_width) = each(
+    (Road.street, at(2, 4), at(2, 5), 9.0),
+    (Road.ramp, at(3, 5), at(4, 5), 10.0),
+    (Road.bridge, at(9, 6), at(8, 7), 11.0),
+  )
+
+  tab = player.open_town(town)
+  tab.resize(2560, 1500)
+  tab.click("Remove")
+  (buildings, pieces, _) = stock(tab)
+  piece = css(".surface[d='{streets.course(road, min(one, other), max(one, other))}']")
+  expect tab.count(piece) == 1
+  for (from, to) in [(one, other), (other, one)] {
+    for along in [13.5, 20.0, 30.0] {
+      for aside in [1.0 - half_width, 0.0, half_width - 1.0] {
+        point = on_road(road, from, to, along, aside)
+        click_point(tab, point)
+        expect (point, tab.count(piece), stock(tab))
+          == (point, 0, (buildings, pieces - 1, "{town.coins() + road.price} coins"))
+        tab.press("ctrl+z")
+      }
+    }
+
+    click_point(tab, on_road(road, from, to, 9.0, 0.0))
+    expect (stock(tab).0, stock(tab).1)
+      == if town.place_at(from) is none { (buildings, pieces - 2) } else { (buildings - 1, pieces) }
+    tab.press("ctrl+z")
   }
 }
