@@ -8,18 +8,21 @@ import ./rules/town { Town }
 // A drag has to come this near a tile's center, so that clipping a corner doesn't count.
 const drag_reach = 33.0
 const road_reach = 18.0
+const center_reach = 12.0
 const click_slack = 12.0
 
-// What's drawn in front at the point that's pressed. Roads count as ground.
-pub type Target = sign(Link) | building(Tile) | ground
+// What's drawn in front at the point that's pressed.
+pub type Target = sign(Link) | building(Tile) | road(Link) | ground
 
 // `holds_road` means that the first two tiles are the ends of a piece of road that was pressed.
 // `hidden_road` is a piece whose middle is behind the building that was pressed.
+// `clicked_road` is a piece that was pressed near one end. A drag starts from that end's tile.
 pub type Stroke {
   tiles: List<Tile>,
   began: Point,
   holds_road: Bool = false,
   hidden_road: Link? = none,
+  clicked_road: Link? = none,
   has_moved: Bool = false,
   has_left_tile: Bool = false,
 }
@@ -35,6 +38,14 @@ pub fn begin(town: Town, tool: Tool, point: Point, target: Target = :ground) -> 
       and identical(click.began, point)
   }
 
+  // Pressed on a road, it has just that piece, unless that's at a tile's center.
+  claim if tool == :bulldozer and target is :road(link) {
+    result is some(click) and match layout.tile_at(point, reach: 12.0) {
+      some(tile) => click.path(tool) == [tile]
+      none => click.path(tool) is [one, other] and Link(one, other) == link
+    }
+  }
+
   match (tool, target, road_at(town, point)) {
     (:bulldozer, :sign(link), _) => hold(link, point)
     (:bulldozer, :building(site), hidden_road) => Stroke {
@@ -42,14 +53,32 @@ pub fn begin(town: Town, tool: Tool, point: Point, target: Target = :ground) -> 
       began: point,
       hidden_road,
     }
+    (:bulldozer, _, _) if layout.tile_at(point, reach: center_reach) is some(tile) => Stroke {
+      tiles: [tile],
+      began: point,
+    }
+    (:bulldozer, :road(link), nearest) if nearest != link => Stroke {
+      tiles: [ends(link, point).1],
+      began: point,
+      clicked_road: link,
+    }
     (:bulldozer | :road(:ramp), _, some(link)) => hold(link, point)
     else => Stroke { tiles: [try layout.tile_at(point)], began: point }
   }
 }
 
 fn hold(link: Link, point: Point) -> Stroke {
-  ends = [link.first, link.second].sorted_by(end => -layout.center(end).distance(point))
-  Stroke { tiles: ends, began: point, holds_road: true }
+  (far, near) = ends(link, point)
+  Stroke { tiles: [far, near], began: point, holds_road: true }
+}
+
+// The end that's farther from the point, and then the nearer one.
+fn ends(link: Link, point: Point) -> (Tile, Tile) {
+  if layout.center(link.first).distance(point) < layout.center(link.second).distance(point) {
+    (link.second, link.first)
+  } else {
+    (link.first, link.second)
+  }
 }
 
 // The second of two clicks carries on from the path that was aimed.
@@ -74,6 +103,7 @@ fn runs_along(link: Link, from: Point, to: Point) -> Bool {
 
 // The bulldozer clears a path of one tile, which mustn't happen to a drag that's been taken back.
 pub fn Stroke.path(self, tool: Tool) -> List<Tile> {
+  if not @has_moved and @clicked_road is some(link) { return [link.first, link.second] }
   if tool == :bulldozer and @has_left_tile and @tiles.size == 1 { [] } else { @tiles }
 }
 

@@ -9,9 +9,9 @@ svg {
   user-select: none;
 }
 
-/* A press goes through everything but a building or a round sign. */
+/* A press goes through everything but a road, a building or a round sign. */
 #map > :global(*) { pointer-events: none; }
-#map > :global([data-place]), #map > :global(.slope) { pointer-events: auto; }
+#map > :global(:is(.edge, .surface, [data-place], .slope)) { pointer-events: auto; }
 
 #traffic { pointer-events: none; will-change: transform; }
 svg:focus:not(:focus-visible) { outline: none; }

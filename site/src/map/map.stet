@@ -49,7 +49,8 @@ pub view ValleyMap() {
   // Only the pointer that began a drag can carry it on, so a stray finger builds nothing.
   var held_pointer: Int? = none
 
-  // A building or a sign hears a press just before the map does, and leaves word of it here.
+  // A road, a building or a sign hears a press just before the map does, and leaves word of it
+  // here.
   var pressed = Target.ground
 
   fn is_stray(event: PointerEvent) -> Bool { @held_pointer is some(id) and id != event.id }
@@ -83,7 +84,7 @@ pub view ValleyMap() {
     <terrain.Land/>
     <guides.Sites/>
     <guides.Cursor/>
-    <streets.Roads town={editor.draft}/>
+    <streets.Roads town={editor.draft} on.press_road={@pressed = :road(value)}/>
     <traffic.Route/>
     <Scenery town={editor.draft} on.press_building={@pressed = :building(value)}/>
     <labels.TroubleMark/>

@@ -28,17 +28,17 @@ pub fn course(road: Road, from: Tile, to: Tile) -> Text {
 }
 
 // All the edges are drawn before any surface, so that roads run into each other.
-pub view Roads(town: Town) {
+pub view Roads(town: Town, on.press_road: Link) {
   for link, road in town.roads {
     path = course(road, link.first, link.second)
     if road == :bridge {
       <path class="reflection" d={path} transform="translate(0 7)"/>
     }
-    <path class="edge {road.name}" d={path}/>
+    <path class="edge {road.name}" d={path} on.pointerdown={on.press_road(link)}/>
   }
   for link, road in town.roads {
     path = course(road, link.first, link.second)
-    <path class="surface {road.name}" d={path}/>
+    <path class="surface {road.name}" d={path} on.pointerdown={on.press_road(link)}/>
     if road == :bridge { <path class="planks" d={path}/> }
   }
   for link, road in town.roads {
