@@ -2,7 +2,7 @@
 import test_tabs { BrowserTab, css, wait }
 import ../player { click_all, glance, text_of }
 import ../rules/sketch { at, fine_town, town_along }
-import ./layout
+import ./layout { Point }
 
 with test_tabs
 
@@ -18,9 +18,24 @@ fn click_here(tab: BrowserTab) {
 
 fn top_of(tab: BrowserTab, selector: Str) -> F64 { tab.bounding_box(css(selector)).y }
 
-fn point_without_scrolling(tab: BrowserTab, target: Str) {
+fn middle_of(tab: BrowserTab, target: Str) -> Point {
   box = tab.bounding_box(target)
-  tab.point_at(css("main"), box.x + box.width / 2.0, box.y + box.height / 2.0 - top_of(tab, "main"))
+  Point { x: box.x + box.width / 2.0, y: box.y + box.height / 2.0 }
+}
+
+// Presses a point on the screen. A step that names a button might scroll to it first.
+fn hold_screen(tab: BrowserTab, point: Point, is_finger: Bool) {
+  layers = ["dialog:not(.album)", "dialog", "html"].map(layer => css(layer))
+  front = layers.first_where(layer => tab.count(layer) == 1) else panic("there's a page")
+  box = tab.bounding_box(front)
+  (x, y) = (point.x - box.x, point.y - box.y)
+  if is_finger { return tab.finger_down(front, x, y) }
+  tab.point_at(front, x, y)
+  tab.pointer_down()
+}
+
+fn let_go(tab: BrowserTab, is_finger: Bool) {
+  if is_finger { tab.finger_up() } else { tab.pointer_up() }
 }
 
 test "a double click that closes How to play spares the Bakery, and Start again begins no road" {
@@ -48,9 +63,9 @@ test "on a phone, a double click on Return to the present or Back to town leaves
   tab.resize(390, 844)
   click_all(tab, ["Album", "Go back to year 3", "Remove"])
   tab.scroll_by(css("#map"), 0.0, top_of(tab, "#map") + 30.0)
-  point_without_scrolling(tab, "Return to the present")
+  hold_screen(tab, middle_of(tab, "Return to the present"), false)
   expect top_of(tab, "#map").round() == -30.0
-  click_here(tab)
+  tab.pointer_up()
   click_here(tab)
   expect glance(tab) == ("", "37 coins", 19)
   expect text_of(tab, "#verdict h3") == "Everyone is there by 8:18:06"
@@ -61,4 +76,74 @@ test "on a phone, a double click on Return to the present or Back to town leaves
   tab.click("Finish the album")
   tab.double_click("Back to town")
   expect tab.count(css(".album")) == 0 and not has_half_drawn_road(tab)
+}
+
+// Each kind of thing that a click can take from over the map, or that brings the map under it.
+type Cover = backdrop | dialog | second_dialog | banner | notice | panel
+
+// Returns a point on the screen where a click will do that.
+fn cover_map(tab: BrowserTab, cover: Cover) -> Point {
+  if cover == :backdrop {
+    tab.resize(2560, 1500)
+    tab.click("Album")
+    return Point { x: 400.0, y: 800.0 }
+  }
+
+  tab.resize(390, 330)
+  label = match cover {
+    :dialog => {
+      tab.scroll_by(css("#map"), 0.0, top_of(tab, "#map") + 30.0)
+      tab.press("?")
+      "Back to town"
+    }
+    :second_dialog => {
+      click_all(tab, ["Album", "Start a new town"])
+      "Start again"
+    }
+    :banner => {
+      click_all(tab, ["Album", "Go back to year 1"])
+      tab.scroll_by(css("#map"), 0.0, top_of(tab, "#map") + 30.0)
+      "Return to the present"
+    }
+    :notice => {
+      tab.set_storage_full(true)
+      player.drag(tab, [(3, 3), (4, 3), (4, 2)])
+      "Dismiss"
+    }
+    else => {
+      tab.hover("Move Nursery")
+      tab.scroll_by("Move Nursery", 0.0, middle_of(tab, "Move Nursery").y - 165.0)
+      "Move Nursery"
+    }
+  }
+
+  middle_of(tab, label)
+}
+
+test "whatever the first half of a double click or tap does, the map takes only a later press" {
+  set_time_limit(120s)
+  (cover, is_finger) = (each(Cover.all), each(false, true))
+  tab = player.open_after_fine_years(1)
+  spot = cover_map(tab, cover)
+  wait(1s)
+  hold_screen(tab, spot, is_finger)
+  wait(300ms)
+  let_go(tab, is_finger)
+
+  // The halves are never in quite the same place. The map marks a tile once it has taken a press.
+  again = spot.plus(if is_finger { -20.0 } else { -3.0 }, 0.0)
+  for (pause, is_taken) in [(300ms, false), (600ms, true)] {
+    wait(pause)
+    hold_screen(tab, again, is_finger)
+    expect (pause, tab.count(css(".anchor")) == 1) == (pause, is_taken)
+    let_go(tab, is_finger)
+  }
+}
+
+test "a quick click elsewhere counts, and so do both halves of a double click on the map" {
+  tab = player.open_game()
+  tab.click("Remove")
+  player.hover(tab, 3, 4)
+  tab.double_click(css("#map"))
+  expect buildings(tab) == 1 and glance(tab) == ("", "14 coins", 2)
 }
