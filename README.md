@@ -38,6 +38,8 @@ its picture. So for now it's refused: the button is disabled, and the picture gi
   that has. Round signs stay where they are, and on a phone they can overlap each other.
 - Only the main mouse button builds or removes. The arrow keys work on the map too, and Enter acts
   on the tile under the cursor. The town is saved in your browser.
+- If a double click or tap begins off the map, its second half is never a click on the map. That's a
+  press within half a second and 16 pixels of where the first was let go, or 32 for a finger.
 - In a window that's at most 860 pixels wide or 520 high, the panel is under the map, and the page
   scrolls. The whole map always fits on the screen, and keeps its size whatever is in hand. In any
   window of 360 by 320 or more, it's at least 340 pixels wide.
@@ -58,7 +60,6 @@ its picture. So for now it's refused: the button is disabled, and the picture gi
   on your visit, in the same year. The old roads give their coins back, and the new ones cost what
   they always do. A town that costs more than all of this year's coins can't be used.
 - A copy needn't have a trip. Buildings that this year doesn't need come too, and are faded.
-- The second half of a double click on **Go back** or **Use this town** isn't a click on the map.
 - **Return to the present** brings back the present year and town as they were left. It drops work
   that wasn't put in the album, without asking, and so does going back during a visit, even to the
   same year. Going, returning or copying puts down a building in hand or a half-drawn road.

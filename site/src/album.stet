@@ -3,7 +3,6 @@ import icons { Icon }
 import widgets/dialog { Dialog }
 import ./editor
 import ./game
-import ./map/map
 import ./map/miniature { Miniature }
 import ./panel/portrait { Portrait }
 import ./rules/family { Year, last_year }
@@ -23,15 +22,13 @@ pub fn open_at(year: Year) {
   Window.scroll_into_view("photo-{year}")
 }
 
-fn go_back(year: Year, click: PointerEvent) {
+fn go_back(year: Year) {
   @is_open = false
-  map.uncover(click)
   editor.go_back(year)
 }
 
-fn use_town(year: Year, click: PointerEvent) {
+fn use_town(year: Year) {
   @is_open = false
-  map.uncover(click)
   editor.use_town(year)
 }
 
@@ -100,7 +97,7 @@ view Photo(year: Year) {
           <span class="target muted">{target}</span>
         }
       </figcaption>
-      <button on.click={go_back(year, event)}>"Go back to year {year}"</button>
+      <button on.click={go_back(year)}>"Go back to year {year}"</button>
       if game.towns.get(year) is some(town) { <UseButton town={town}/> }
     } else {
       <div class="blank">"Year {year}"</div>
@@ -115,7 +112,7 @@ view UseButton(town: Town) {
   <button
     aria-describedby="title-{town.year}"
     disabled={@is_too_dear}
-    on.click={use_town(town.year, event)}
+    on.click={use_town(town.year)}
   >
     "Use this town"
   </button>

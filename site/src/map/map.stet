@@ -2,6 +2,7 @@
 import ../editor
 import ../stroke { Target }
 import ../wording
+import ./double_click
 import ./guides
 import ./labels
 import ./layout { Point }
@@ -9,22 +10,6 @@ import ./scenery { Scenery }
 import ./streets
 import ./terrain
 import ./traffic
-
-const double_click_ms = 500.0
-const double_click_pixels = 16.0
-
-// A click on a button that lay over the map, and has gone. If that was half of a double click, the
-// other half isn't meant for the map.
-var uncovering_click: PointerEvent? = none
-
-pub fn uncover(click: PointerEvent) { @uncovering_click = click }
-
-fn is_second_half(press: PointerEvent) -> Bool {
-  first = @uncovering_click else return false
-  press.time_stamp - first.time_stamp < double_click_ms
-    and (press.client_x - first.client_x).hypot(press.client_y - first.client_y)
-      < double_click_pixels
-}
 
 // The event gives pixels on the screen, and the picture may be drawn at any size.
 fn point_of(event: PointerEvent) -> Point {
@@ -61,10 +46,11 @@ pub view ValleyMap() {
     role="application"
     aria-label="The valley"
     tabindex="0"
+    on.mount={double_click.listen()}
     on.keydown={press_key(event)}
     on.pointerdown={
       target = replace(edit @pressed, :ground)
-      if event.button != 0 or is_stray(event) or is_second_half(event) { return }
+      if event.button != 0 or is_stray(event) or double_click.is_second_half(event) { return }
       @held_pointer = event.id
       editor.press(point_of(event), target)
     }
