@@ -226,3 +226,61 @@ test "a click on any part of any kind of road takes that piece alone, but for a 
     tab.press("ctrl+z")
   }
 }
+
+// Presses at the first of these offsets from a tile, and lets go at the last.
+fn drag_from(tab: BrowserTab, tile: Tile, offsets: [(F64, F64)]) {
+  for i, (x, y) in offsets {
+    point_at(tab, layout.center(tile).plus(x, y))
+    if i == 0 { tab.pointer_down() }
+  }
+
+  tab.pointer_up()
+}
+
+fn slip(tab: BrowserTab, from: Point, x: F64, y: F64) {
+  tab.finger_down(css("#map"), from.x, from.y)
+  tab.finger_move(css("#map"), from.x + x, from.y + y)
+  tab.finger_up()
+}
+
+// In the map's units.
+fn pixel(tab: BrowserTab) -> F64 { layout.width / tab.bounding_box(css("#map")).width }
+
+test "a drag with Remove that reaches no other tile spares the building that it began on" {
+  tab = player.open_game()
+  tab.click("Remove")
+  drag_from(tab, at(3, 4), [(0.0, 0.0), (19.0, 28.0)])
+  drag_from(tab, at(3, 4), [(0.0, 0.0), (17.0, 25.0), (0.0, 0.0)])
+  expect stock(tab) == (2, 4, "12 coins") and tab.is_disabled("Undo")
+}
+
+test "a drag with Remove that leaves the map spares the building that it began on" {
+  tab = open_second_year()
+  drag_from(tab, at(9, 1), [(0.0, 0.0), (0.0, -200.0)])
+  expect stock(tab) == (5, 11, "9 coins") and tab.is_disabled("Undo")
+}
+
+test "on a phone, a tap that slips takes the school, and a drag takes the street behind it" {
+  set_time_limit(120s)
+  tab = open_second_year()
+  tab.resize(390, 844)
+  for (place, touched, x, y) in [
+    (Place.village_school, layout.center(at(5, 3)).plus(20.0, -18.0), 0.0, -5.0 * pixel(tab)),
+    (Place.village_school, layout.center(at(5, 3)).plus(15.0, -28.0), -7.0, 12.0),
+    (Place.high_school, layout.center(at(7, 1)).plus(23.0, -14.0), 14.0, 0.0),
+  ] {
+    slip(tab, touched, x, y)
+    expect stock(tab) == (4, 11, "9 coins") and not is_standing(tab, place)
+    tab.press("ctrl+z")
+  }
+
+  slip(tab, layout.center(at(5, 3)).plus(21.0, -31.0), -21.0, 31.0)
+  expect stock(tab) == (5, 10, "10 coins")
+}
+
+test "on a phone, a tap that slips begins a road" {
+  tab = player.open_on_touch_screen(390, 844)
+  slip(tab, layout.center(at(3, 6)), 5.0 * pixel(tab), 0.0)
+  player.tap_tile(tab, 5, 6)
+  expect stock(tab) == (2, 6, "10 coins")
+}
