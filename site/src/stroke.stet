@@ -107,6 +107,11 @@ pub fn Stroke.path(self, tool: Tool) -> List<Tile> {
   if tool == :bulldozer and @has_left_tile and @tiles.size == 1 { [] } else { @tiles }
 }
 
+pub proof fn a_drag_with_remove_spares_buildings(town: Town, drag: Stroke) {
+  require drag.has_moved
+  claim identical(tools.apply(town, :bulldozer, drag.path(:bulldozer)).town.sites, town.sites)
+}
+
 // The tile that was pressed, if the pointer has stayed there.
 pub fn Stroke.clicked_tile(self) -> Tile? {
   if @tiles is [tile] and not @has_moved { tile } else { none }

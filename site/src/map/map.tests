@@ -284,3 +284,32 @@ test "on a phone, a tap that slips begins a road" {
   player.tap_tile(tab, 5, 6)
   expect stock(tab) == (2, 6, "10 coins")
 }
+
+test "with any tool, a press is a click up to 12 units or 8 pixels, whichever is more" {
+  set_time_limit(120s)
+
+  // In the last window, 12 units are about 22 pixels.
+  (width, height, pixels, is_click) = each(
+    (390, 844, 8.0, true),
+    (390, 844, 9.0, false),
+    (2560, 1500, 21.0, true),
+    (2560, 1500, 23.0, false),
+  )
+
+  tab = player.open_on_touch_screen(width, height)
+  length = pixels * pixel(tab)
+  slip(tab, layout.center(at(3, 6)), 0.0, length)
+  expect (tab.count(css(".anchor")) == 1) == is_click
+
+  // A road's second tap and a building's tap are near the edge of a tile, and slip over it.
+  if not is_click { player.tap_tile(tab, 3, 6) }
+  slip(tab, layout.center(at(4, 6)).plus(35.0, 0.0), length, 0.0)
+  expect text_of(tab, "#coins") == if is_click { "11 coins" } else { "10 coins" }
+  tab.click("Move Nursery")
+  slip(tab, layout.center(at(0, 6)).plus(35.0, 0.0), length, 0.0)
+  expect player.stands_at(tab, :nursery, if is_click { 0 } else { 1 }, 6)
+
+  tab.click("Remove")
+  slip(tab, layout.center(at(3, 2)), 0.0 - length, 0.0)
+  expect is_standing(tab, :village_school) == not is_click
+}
