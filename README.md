@@ -21,11 +21,13 @@ its picture. So for now it's refused: the button is disabled, and the picture gi
 
 - Press **Build** beside a stop, and click a glowing tile. Buildings are free, and free to move.
 - Drag across the map to lay a road, or click its two ends. Dragging back takes it back.
+- With any tool, a press is a click if it stays within 12 of the map's units, where a tile is 78
+  wide, or within 8 pixels on the screen. Anything longer is a drag, even if it comes back or leaves
+  the map.
 - **Remove** takes the building or piece of road that you click, or the roads that you drag along,
   and gives every coin back. A drag spares buildings, and takes a road that's hidden behind one.
-- A click on a road that nothing covers takes that piece alone. The one exception is within 12 of
-  the map's units of a tile's center, where a tile is 78 wide. There a click takes the tile's
-  building, or else all its roads.
+- A click on a road that nothing covers takes that piece alone. The one exception is within 12 units
+  of a tile's center, where a click takes the tile's building, or else all its roads.
 - Any painted part of a building takes the click, unless a round sign stands in front of it. A click
   goes through its shadow and its name, and through a yellow sign. One on its tile's bare ground,
   away from the middle of any road, takes the building too.

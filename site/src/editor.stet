@@ -94,13 +94,14 @@ pub fn press(point: Point, target: Target) {
   @last_refusal = none
 }
 
-pub fn move(point: Point) {
+// `pixel` is the size of one of the screen's pixels, in the map's units.
+pub fn move(point: Point, pixel: F64) {
   @cursor = layout.tile_at(point)
-  if edit @gesture is :dragging(drag) { drag.move(point) }
+  if edit @gesture is :dragging(drag) { drag.move(point, pixel: pixel) }
 }
 
-pub fn release(point: Point) {
-  if edit @gesture is :dragging(drag) { drag.end(point) }
+pub fn release(point: Point, pixel: F64 = 1.0) {
+  if edit @gesture is :dragging(drag) { drag.end(point, pixel: pixel) }
   :dragging(drag) = @gesture else return
   if @tool is :road(_) and drag.clicked_tile() is some(tile) {
     @gesture = :aiming(tile)

@@ -9,7 +9,10 @@ import ./rules/town { Town }
 const drag_reach = 33.0
 const road_reach = 18.0
 const center_reach = 12.0
-const click_slack = 12.0
+
+// A press is a click while it stays within either of these. The hair over 8 allows for rounding.
+const click_units = 12.0
+const click_pixels = 8.01
 
 // What's drawn in front at the point that's pressed.
 pub type Target = sign(Link) | building(Tile) | road(Link) | ground
@@ -101,10 +104,10 @@ fn runs_along(link: Link, from: Point, to: Point) -> Bool {
   ((from.degrees_to(to) - bearing) / 360.0 * layout.full_turn).sin().abs() <= 0.5
 }
 
-// The bulldozer clears a path of one tile, which mustn't happen to a drag that's been taken back.
+// The bulldozer clears a path of one tile, which only a click may do.
 pub fn Stroke.path(self, tool: Tool) -> List<Tile> {
   if not @has_moved and @clicked_road is some(link) { return [link.first, link.second] }
-  if tool == :bulldozer and @has_left_tile and @tiles.size == 1 { [] } else { @tiles }
+  if tool == :bulldozer and @has_moved and @tiles.size == 1 { [] } else { @tiles }
 }
 
 pub proof fn a_drag_with_remove_spares_buildings(town: Town, drag: Stroke) {
@@ -117,26 +120,31 @@ pub fn Stroke.clicked_tile(self) -> Tile? {
   if @tiles is [tile] and not @has_moved { tile } else { none }
 }
 
-pub fn Stroke.move(edit self, point: Point) {
-  claim if old @stays_a_click(point) { identical(self, old self) }
+// `pixel` is the size of one of the screen's pixels, in the map's units.
+pub fn Stroke.move(edit self, point: Point, pixel: F64 = 1.0) {
+  claim if old @stays_a_click(point, pixel) { identical(self, old self) } else { @has_moved }
 
-  @drag_to(point, layout.tile_at(point, reach: drag_reach))
+  @drag_to(point, pixel, layout.tile_at(point, reach: drag_reach))
 }
 
-pub fn Stroke.end(edit self, point: Point) {
-  claim if old @stays_a_click(point) { identical(self, old self) }
+pub fn Stroke.end(edit self, point: Point, pixel: F64 = 1.0) {
+  claim if old @stays_a_click(point, pixel) { identical(self, old self) } else { @has_moved }
 
-  @drag_to(point, layout.tile_at(point))
+  @drag_to(point, pixel, layout.tile_at(point))
 }
 
 // A hand that shakes a little hasn't begun a drag.
-spec fn Stroke.stays_a_click(self, point: Point) -> Bool {
-  not @has_moved and point.distance(@began) <= 12.0
+spec fn Stroke.stays_a_click(self, point: Point, pixel: F64) -> Bool {
+  not @has_moved and (point.distance(@began) <= 12.0 or point.distance(@began) <= 8.01 * pixel)
+}
+
+fn Stroke.is_near_start(self, point: Point, pixel: F64) -> Bool {
+  point.distance(@began) <= click_units or point.distance(@began) <= click_pixels * pixel
 }
 
 // Any tiles that a quick pointer skipped are filled in, as if it had gone through each.
-fn Stroke.drag_to(edit self, point: Point, tile: Tile?) {
-  if point.distance(@began) > click_slack { @has_moved = true }
+fn Stroke.drag_to(edit self, point: Point, pixel: F64, tile: Tile?) {
+  if not @is_near_start(point, pixel) { @has_moved = true }
   if not @has_moved { return }
 
   // A drag along a hidden road is meant for that road, and not for the building in front of it.

@@ -12,9 +12,10 @@ import ./terrain
 import ./traffic
 
 // The event gives pixels on the screen, and the picture may be drawn at any size.
+fn pixel_of(event: PointerEvent) -> F64 { layout.width / max(event.width, 1.0) }
+
 fn point_of(event: PointerEvent) -> Point {
-  scale = layout.width / max(event.width, 1.0)
-  Point { x: event.x * scale, y: event.y * scale }
+  Point { x: event.x * pixel_of(event), y: event.y * pixel_of(event) }
 }
 
 fn press_key(event: KeyEvent) {
@@ -54,11 +55,11 @@ pub view ValleyMap() {
       @held_pointer = event.id
       editor.press(point_of(event), target)
     }
-    on.pointermove={if not is_stray(event) { editor.move(point_of(event)) }}
+    on.pointermove={if not is_stray(event) { editor.move(point_of(event), pixel_of(event)) }}
     on.pointerup={
       if is_stray(event) { return }
       @held_pointer = none
-      editor.release(point_of(event))
+      editor.release(point_of(event), pixel: pixel_of(event))
     }
     on.pointercancel={
       @held_pointer = none
