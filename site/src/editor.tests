@@ -122,3 +122,26 @@ test "a second finger doesn't steer a drag, and an interrupted one builds nothin
   tab.cancel_touch()
   expect text_of(tab, "#coins") == "12 coins"
 }
+
+test "a straight drag from home and back, fast or slow, leaves nothing to undo" {
+  set_time_limit(120s)
+  (label, x, y) = each(("Street", 3, 8), ("Street", 4, 2), ("Street", 1, 5), ("Remove", 3, 2))
+  (home, far) = (layout.center(at(3, 6)), layout.center(at(x, y)))
+  tab = open_game()
+  tab.click(label)
+  for moves in [1, 60] {
+    player.begin_drag(tab, [(3, 6)])
+    for i in 1..=2 * moves {
+      player.point_at(tab, far.toward(home, F64((i - moves).abs()) / F64(moves)))
+    }
+
+    tab.pointer_up()
+    expect player.glance(tab) == ("", "12 coins", 4) and tab.is_disabled("Undo")
+  }
+}
+
+test "a drag around a ring lays it" {
+  tab = open_game()
+  drag(tab, [(3, 6), (3, 7), (3, 8), (2, 7), (3, 6)])
+  expect player.glance(tab) == ("", "8 coins", 8)
+}
