@@ -1,3 +1,4 @@
+import random
 import ./rules/places { Place }
 import ./rules/roads { Link, Road }
 import ./rules/sketch { at }
@@ -112,7 +113,7 @@ test "a drag along one piece of road, from its middle, works on that piece alone
       points = shares.map(share => layout.center(from).toward(layout.center(to), share))
       for tool in piece_tools {
         meant = tools.apply(town, tool, [from, to]).town
-        for target in [Target.ground, :building(from), :building(to)] {
+        for target in [Target.ground, :road(Link(from, to)), :building(from), :building(to)] {
           expect after_stroke(town, tool, points, target: target) == meant
         }
       }
@@ -180,5 +181,163 @@ test "a straight drag covers the tiles from its start to its end, however it jum
     reach = jump % line.size
     drag.move(layout.center(line[reach]))
     expect drag.path(:road(:street)) == line[..reach + 1]
+  }
+}
+
+// The points after `from`, in equal moves.
+fn sweep(from: Point, to: Point, moves: Int) -> List<Point> {
+  List.filled_by(moves, i => from.toward(to, F64(i + 1) / F64(moves)))
+}
+
+fn path_after(tool: Tool, points: [Point], target: Target = :ground) -> List<Tile> {
+  var drag = begin(Town(), tool, points[0], target: target) else panic("that's on the map")
+  for point in points[1..] { drag.move(point) }
+  drag.end(points[points.size - 1])
+  drag.path(tool)
+}
+
+type Moves = Int where 1 <= it <= 90
+
+// A hand that keeps to the line, or to one side of it, or that shakes from side to side.
+type Hand = steady | left | right | shaky
+
+// The same as `sweep`, but up to the 12 units aside that README.md allows.
+fn stray(from: Point, to: Point, moves: Int, hand: Hand, seed: u32) -> List<Point> {
+  var dice = random.new(seed), points = sweep(from, to, moves)
+  for edit point in points {
+    aside = 11.99 / from.distance(to) * match hand {
+      :steady => 0.0
+      :left => 1.0
+      :right => -1.0
+      :shaky => dice.float() * 2.0 - 1.0
+    }
+
+    point = point.plus((to.y - from.y) * aside, (from.x - to.x) * aside)
+  }
+
+  points
+}
+
+test "a drag from home to any tile and back covers no road, fast or slow" {
+  set_time_limit(120s)
+  (out, back) = (each(1, 40), each(1, 40))
+  home = layout.center(valley.home)
+  for tile in 0..hex.tile_count {
+    far = layout.center(tile)
+    points = [home] + sweep(home, far, out) + sweep(far, home, back)
+    expect (tile, path_after(:road(:street), points)) == (tile, [valley.home])
+  }
+}
+
+test "a straight drag from a tile's center and back changes nothing, with any hand or tool" (
+  start: Tile,
+  degrees: u16,
+  length: u8,
+  moves: (Moves, Moves),
+  hands: (Hand, Hand),
+  seed: u32,
+) {
+  set_time_limit(120s)
+  (town, center) = (sketch.drawn_town(8, seed), layout.center(start))
+  (angle, reach) = (F64(degrees) * layout.full_turn / 360.0, 13.0 + F64(length) * 4.0)
+  far = center.plus(reach * angle.cos(), reach * angle.sin())
+  points = [center]
+    + stray(center, far, moves.0, hands.0, seed)
+    + stray(far, center, moves.1, hands.1, seed +% 1)
+    + [center]
+
+  // On a phone, a round sign can cover a tile's center.
+  links = town.roads.keys().filter(link => link.touches(start))
+  for target in [Target.ground] + links.flat_map(link => [Target.road(link), :sign(link)]) {
+    for tool in Road.all.map(road => Tool.road(road)) + [:bulldozer] {
+      expect after_stroke(town, tool, points, target: target) == town
+    }
+  }
+}
+
+test "a drag that comes part of the way back covers what it would have if it had stopped there" {
+  set_time_limit(120s)
+  (out, back, hand) = (each(1, 40), each(1, 20), each(Hand.steady, Hand.left))
+  home = layout.center(valley.home)
+  for tile in 0..hex.tile_count {
+    far = layout.center(tile)
+    stop = home.toward(far, 0.46)
+    if hex.distance(valley.home, tile) < 2 { continue }
+    way_out = [home] + sweep(home, far, out)
+    way_back = stray(far, stop, back, hand, 0)
+    shorter =
+      way_out.filter(point => point.distance(home) < stop.distance(home)) + [way_back[back - 1]]
+    expect (tile, path_after(:road(:street), way_out + way_back))
+      == (tile, path_after(:road(:street), shorter))
+  }
+}
+
+// Presses on the first of these points, and goes straight to each of the others in turn.
+fn through(corners: [Point], moves: Int) -> List<Point> {
+  var points: List<Point> = [corners[0]]
+  for corner in corners[1..] { points += sweep(points[points.size - 1], corner, moves) }
+  points
+}
+
+test "a drag can be taken back around a corner, past its start, or before it goes another way" {
+  moves = each(1, 3, 60)
+  for (there_and_back, meant) in [
+    ([(3, 4), (3, 8), (6, 8), (3, 8), (3, 4)], [(3, 4), (3, 4), (3, 4)]),
+    ([(1, 6), (3, 6), (3, 8), (3, 6), (3, 6)], [(1, 6), (3, 6), (3, 6)]),
+    ([(1, 6), (3, 6), (3, 8), (3, 6), (5, 6)], [(1, 6), (3, 6), (5, 6)]),
+    ([(3, 6), (3, 8), (3, 6), (3, 8), (3, 6)], [(3, 6), (3, 6), (3, 6)]),
+    ([(3, 6), (3, 8), (3, 8), (3, 2), (3, 2)], [(3, 6), (3, 6), (3, 2)]),
+    ([(3, 6), (3, 8), (3, 8), (3, 2), (3, 6)], [(3, 6), (3, 6), (3, 6)]),
+  ] {
+    long = through(there_and_back.map(((x, y)) => layout.center(at(x, y))), moves)
+    short = through(meant.map(((x, y)) => layout.center(at(x, y))), moves)
+    expect (there_and_back, path_after(:road(:street), long))
+      == (there_and_back, path_after(:road(:street), short))
+  }
+}
+
+test "a drag can be taken back loosely through the same tiles, and then along a straight line" {
+  moves = each(1, 3, 60)
+  (start, corner) = (layout.center(at(3, 4)), layout.center(at(3, 6)))
+  wide = layout.center(at(4, 6)).plus(0.0, 30.0)
+  points = through([start, corner, layout.center(at(5, 6)), wide, corner, start], moves)
+  expect path_after(:road(:street), points) == [at(3, 4)]
+}
+
+test "a drag from the middle of a road that comes back to where it began changes nothing" {
+  moves = each(1, 10)
+  for (from, to) in pieces() {
+    (town, pressed) = (roads_around(from, to), layout.midpoint(from, to))
+    for far in [layout.center(to), pressed.plus(0.0, 120.0)] {
+      for tool in piece_tools {
+        expect after_stroke(town, tool, through([pressed, far, pressed], moves)) == town
+      }
+    }
+  }
+}
+
+test "every ring of three or four pieces that the valley can take is drawn, fast or slow" {
+  set_time_limit(120s)
+  (moves, miss) = (each(1, 20), each(0.0, 6.0))
+  var dice = random.new(1)
+  all = Set.of(pieces())
+  for (first, second) in all {
+    for third in hex.neighbors(second).filter(tile => tile != first and all.has((second, tile))) {
+      for last in [third] + hex.neighbors(third).filter(tile => all.has((third, tile))) {
+        if last == second or not all.has((last, first)) { continue }
+        ring: List<Tile> = if last == third {
+          [first, second, third, first]
+        } else {
+          [first, second, third, last, first]
+        }
+
+        corners = ring.map(tile => {
+          angle = dice.float() * layout.full_turn
+          layout.center(tile).plus(miss * angle.cos(), miss * angle.sin())
+        })
+
+        expect path_after(:road(:street), through(corners, moves)) == ring
+      }
+    }
   }
 }
