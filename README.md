@@ -20,10 +20,13 @@ its picture. So for now it's refused: the button is disabled, and the picture gi
 ## How to play
 
 - Press **Build** beside a stop, and click a glowing tile. Buildings are free, and free to move.
-- Drag across the map to lay a road, or click its two ends. Dragging back takes it back.
-- With any tool, a press is a click if it stays within 12 of the map's units, where a tile is 78
-  wide, or within 8 pixels on the screen. Anything longer is a drag, even if it comes back or leaves
-  the map.
+- Drag across the map to lay a road, or click its two ends.
+- Dragging back takes a drag back, with Remove or any road. That's so if you come back through the
+  same tiles, or along a straight line in any direction. Going and coming, you may stray up to 12 of
+  the map's units to either side of that line, where a tile is 78 wide. A ring that's drawn through
+  the tiles' centers is wider than that, and gets built.
+- With any tool, a press is a click if it stays within 12 of the map's units or 8 pixels on the
+  screen, whichever is more. Anything longer is a drag, even if it comes back or leaves the map.
 - **Remove** takes the building or piece of road that you click, or the roads that you drag along,
   and gives every coin back. A drag spares buildings, and takes a road that's hidden behind one.
 - A click on a road that nothing covers takes that piece alone. The one exception is within 12 units

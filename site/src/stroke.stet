@@ -4,6 +4,7 @@ import ./rules/hex { Tile }
 import ./rules/roads { Link }
 import ./rules/tools { Tool }
 import ./rules/town { Town }
+import ./trail { Trail }
 
 // A drag has to come this near a tile's center, so that clipping a corner doesn't count.
 const drag_reach = 33.0
@@ -20,6 +21,7 @@ pub type Target = sign(Link) | building(Tile) | road(Link) | ground
 // `holds_road` means that the first two tiles are the ends of a piece of road that was pressed.
 // `hidden_road` is a piece whose middle is behind the building that was pressed.
 // `clicked_road` is a piece that was pressed near one end. A drag starts from that end's tile.
+// `is_taken_back` means that a drag has come all the way back along its trail.
 pub type Stroke {
   tiles: List<Tile>,
   began: Point,
@@ -28,6 +30,8 @@ pub type Stroke {
   clicked_road: Link? = none,
   has_moved: Bool = false,
   has_left_tile: Bool = false,
+  trail: Trail? = none,
+  is_taken_back: Bool = false,
 }
 
 // A press goes to what's drawn in front: a sign, then a building, then a road, and then the ground.
@@ -107,6 +111,7 @@ fn runs_along(link: Link, from: Point, to: Point) -> Bool {
 // The bulldozer clears a path of one tile, which only a click may do.
 pub fn Stroke.path(self, tool: Tool) -> List<Tile> {
   if not @has_moved and @clicked_road is some(link) { return [link.first, link.second] }
+  if @holds_road and @is_taken_back { return [] }
   if tool == :bulldozer and @has_moved and @tiles.size == 1 { [] } else { @tiles }
 }
 
@@ -144,7 +149,8 @@ fn Stroke.is_near_start(self, point: Point, pixel: F64) -> Bool {
 
 // Any tiles that a quick pointer skipped are filled in, as if it had gone through each.
 fn Stroke.drag_to(edit self, point: Point, pixel: F64, tile: Tile?) {
-  if not @is_near_start(point, pixel) { @has_moved = true }
+  is_near_start = @is_near_start(point, pixel)
+  if not is_near_start { @has_moved = true }
   if not @has_moved { return }
 
   // A drag along a hidden road is meant for that road, and not for the building in front of it.
@@ -152,9 +158,20 @@ fn Stroke.drag_to(edit self, point: Point, pixel: F64, tile: Tile?) {
     self = Stroke { ..hold(link, @began), has_moved: true }
   }
 
-  if tile is some(reached) {
+  var track = @trail.take() else Trail(@began, @tiles)
+  track.move(point)
+  @is_taken_back = is_near_start and track.points().all(passed => @is_near_start(passed, pixel))
+
+  // Between tiles, the path stays as it is.
+  if @is_taken_back {
+    @tiles = track.tiles()
+  } else if tile is some(reached) {
+    @tiles = track.tiles()
     for next in hex.line(@tiles[@tiles.size - 1], reached) { @step_to(next) }
+    track.set_tiles(@tiles)
   }
+
+  @trail = track
 }
 
 // Going back a tile takes back the last step, but a piece of road that's held is kept.

@@ -24,6 +24,18 @@ pub fn Point.toward(self, other: Point, share: F64) -> Point {
 
 pub fn Point.distance(self, other: Point) -> F64 { (other.x - @x).hypot(other.y - @y) }
 
+// How far along the line from one point to another this one is. That's 0 at the first, and 1 at the
+// second.
+pub fn Point.share_along(self, from: Point, to: Point) -> F64 {
+  (x, y) = (to.x - from.x, to.y - from.y)
+  if from == to { 0.0 } else { ((@x - from.x) * x + (@y - from.y) * y) / (x * x + y * y) }
+}
+
+// How far this point is to the right of that line, whose two points have to differ.
+pub fn Point.aside_from(self, from: Point, to: Point) -> F64 {
+  ((@y - from.y) * (to.x - from.x) - (@x - from.x) * (to.y - from.y)) / from.distance(to)
+}
+
 pub fn Point.degrees_to(self, other: Point) -> F64 {
   ((other.y - @y).atan2(other.x - @x) * 360.0 / full_turn).round()
 }
