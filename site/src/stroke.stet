@@ -37,12 +37,11 @@ pub type Stroke {
 // A press goes to what's drawn in front: a sign, then a building, then a road, and then the ground.
 // Returns none if there's nothing at this point to use the tool on.
 pub fn begin(town: Town, tool: Tool, point: Point, target: Target = :ground) -> Stroke? {
+  claim if result is some(click) { click.is_click_at(point) }
+
   // Remove, pressed on a building, has just that building's tile, and so takes no road.
   claim if tool == :bulldozer and target is :building(site) {
-    result is some(click)
-      and click.path(tool) == [site]
-      and not click.has_moved
-      and identical(click.began, point)
+    result is some(click) and click.path(tool) == [site]
   }
 
   // Pressed on a road, it has just that piece, unless that's at a tile's center.
@@ -90,7 +89,13 @@ fn ends(link: Link, point: Point) -> (Tile, Tile) {
 
 // The second of two clicks carries on from the path that was aimed.
 pub fn carry_on(take aimed: List<Tile>, point: Point) -> Stroke {
+  claim result.is_click_at(point)
+
   Stroke { tiles: aimed, began: point }
+}
+
+spec fn Stroke.is_click_at(self, point: Point) -> Bool {
+  not @has_moved and identical(@began, point)
 }
 
 // The piece of road whose middle is nearest, if that's within reach.
