@@ -11,20 +11,16 @@ It's written in Stet, whose pages are experimental. This one has only been tried
     stet prove
     stet test
 
-## A question for the owner
-
-What should **Use this town** do with a town that costs more than the year has? Year 2's three-star
-town costs 19 coins, and year 1 has 16. A whole copy would overspend, and a part of one wouldn't be
-its picture. So for now it's refused: the button is disabled, and the picture gives both figures.
-
 ## How to play
 
 - Press **Build** beside a stop, and click a glowing tile. Buildings are free, and free to move.
-- Drag across the map to lay a road, or click its two ends.
+- Drag across the map to lay a road, or click its two ends. A road of two clicks doesn't find its
+  way around woods.
 - Dragging back takes a drag back, with Remove or any road. That's so if you come back through the
   same tiles, or along a straight line in any direction. Going and coming, you may stray up to 12 of
-  the map's units to either side of that line, where a tile is 78 wide. A ring that's drawn through
-  the tiles' centers is wider than that, and gets built.
+  the map's units to either side of that line, where a tile is 78 wide. If you come back to where
+  you began, nothing changes, unless a road was half drawn or a building is in hand. A ring that's
+  drawn through the tiles' centers gets built.
 - With any tool, a press is a click if it stays within 12 of the map's units or 8 pixels on the
   screen, whichever is more. Anything longer is a drag, even if it comes back or leaves the map.
 - **Remove** takes the building or piece of road that you click, or the roads that you drag along,
@@ -34,6 +30,8 @@ its picture. So for now it's refused: the button is disabled, and the picture gi
 - Any painted part of a building takes the click, unless a round sign stands in front of it. A click
   goes through its shadow and its name, and through a yellow sign. One on its tile's bare ground,
   away from the middle of any road, takes the building too.
+- **Ramp** changes the piece whose round sign you click. One limit is that on a phone, where signs
+  are larger, it misses a sign's edge and begins a new road there. Tap the sign's middle.
 - Press **Ride** to watch the trip. Any trip earns a star and opens the next year, and a quick one
   earns three. If there's no trip, the page names a stop and says what's in the way.
 - The last year can be finished again, and so can any year that you go back to. While the trip on
@@ -42,12 +40,19 @@ its picture. So for now it's refused: the button is disabled, and the picture gi
   stand for several corners. A sign that has no room between its two roads moves to the nearest spot
   that has. Round signs stay where they are, and on a phone they can overlap each other.
 - Only the main mouse button builds or removes. The arrow keys work on the map too, and Enter acts
-  on the tile under the cursor. The town is saved in your browser.
+  on the whole tile under the cursor. The town is saved in your browser.
 - If a double click or tap begins off the map, its second half is never a click on the map. That's a
   press within half a second and 16 pixels of where the first was let go, or 32 for a finger.
 - In a window that's at most 860 pixels wide or 520 high, the panel is under the map, and the page
   scrolls. The whole map always fits on the screen, and keeps its size whatever is in hand. In any
   window of 360 by 320 or more, it's at least 340 pixels wide.
+
+These must always hold:
+
+- A drag with Remove never takes a building.
+- With no road half drawn and no building in hand, a straight drag out from a tile's center and back
+  changes nothing.
+- A double click that begins off the map never builds or removes on it.
 
 ## The album, and visits
 
@@ -63,7 +68,8 @@ its picture. So for now it's refused: the button is disabled, and the picture gi
 - **Use this town**, under a picture that has a map, closes the album and copies that town's roads
   and buildings to the map, in place of all that's there, without asking. You stay in the present or
   on your visit, in the same year. The old roads give their coins back, and the new ones cost what
-  they always do. A town that costs more than all of this year's coins can't be used.
+  they always do. A town that costs more than all of this year's coins can't be used: the button is
+  disabled, and the picture gives both figures.
 - A copy needn't have a trip. Buildings that this year doesn't need come too, and are faded.
 - **Return to the present** brings back the present year and town as they were left. It drops work
   that wasn't put in the album, without asking, and so does going back during a visit, even to the
@@ -149,9 +155,12 @@ draws its answer, is only tested.
 - **A tool changes only the tiles that it's used on,** and leaves every other road and building, and
   the year, alone. Removing a road gives back its whole price. Which road, building or tiles a click
   or a drag is on isn't proved. (tools.stet, town.stet)
-- **One click with Remove on a building takes that building, and no road.** The pointer may slip by
-  up to 12 of the map's units, which is about 4 pixels on a phone. A longer slip is a drag, and may
-  take a road instead. (tools.stet, and stroke.stet in site/src)
+- **One click with Remove on a building takes that building, and no road.** One on a road takes that
+  piece alone, unless it's within 12 units of a tile's center, where it works on that tile.
+  Measuring that distance is only tested. (tools.stet, and stroke.stet in site/src)
+- **A drag with Remove never takes a building.** With any tool, a slip of up to 12 units or 8 pixels
+  changes nothing, and a longer one makes the press a drag for good. The size of a pixel comes from
+  the page, and is only tested. (stroke.stet in site/src)
 - **A road tool complains if a piece can't be built as asked,** and only then. (tools.stet)
 - **A year can be finished if it has a trip,** and not otherwise. The album then has the quickest
   trip's time for that year, unless it already had a quicker one, and the other years' times and all
@@ -185,8 +194,11 @@ Two things are proved of the page itself, in site/src:
 - Which unreachable stop is named first. That the ride halts as near to it as any can, with the
   lightest load, and that the hill or corner that's blamed leads toward it.
 - The path that a gesture makes, which is tried on every piece of road that the valley can take.
-- Which building or sign a press is on. That's tried in Chromium, at the corners of all eleven
-  buildings' drawings.
+- That a straight drag is taken back, which is tried on generated drags from any tile, and that a
+  ring isn't, which is tried on every ring of three or four pieces.
+- Which building, sign or road a press is on. That's tried in Chromium, at the corners of all eleven
+  buildings' drawings, and along and across each kind of road.
+- That the second half of a double click misses the map, and the map's size in each window.
 - That a visit to a year with no town starts from the lane, and that saved towns are checked.
 - That each sharp corner has a yellow sign within 50 of the map's units, where a tile is 78 wide. On
   a phone, where signs are larger, it's 80. That's tried on generated towns that are full of roads.
@@ -219,8 +231,9 @@ The owner has accepted two limits:
 ## The code
 
 In site/src, rules/ has no vars or views. game.stet, editor.stet and playback.stet hold the state,
-stroke.stet turns a click or a drag into tiles, map/ draws the valley and the album's small maps,
-and panel/ draws what's beside it. The lemmas are in rules/proofs.
+stroke.stet turns a click or a drag into tiles, trail.stet tells when a drag is coming back, map/
+draws the valley and the album's small maps, and panel/ draws what's beside it. The rules' lemmas
+are in rules/proofs.
 
 The page uses Stet's look, icons, dialog, tooltips, shortcuts and extra/undo. It leaves these parts:
 

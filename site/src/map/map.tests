@@ -313,3 +313,17 @@ test "with any tool, a press is a click up to 12 units or 8 pixels, whichever is
   slip(tab, layout.center(at(3, 2)), 0.0 - length, 0.0)
   expect is_standing(tab, :village_school) == not is_click
 }
+
+// README.md gives this as a limit. If it's mended, that line goes too.
+test "on a phone, Ramp misses the edge of a round sign, and not its middle" {
+  tab = player.open_on_touch_screen(390, 844)
+  player.tap_tile(tab, 3, 5)
+  player.tap_tile(tab, 4, 5)
+  tab.click("Ramp")
+  sign = layout.midpoint(at(3, 5), at(4, 5))
+  slip(tab, sign.plus(-7.0 * pixel(tab), 0.0), 0.0, 0.0)
+  expect tab.count(css(".anchor")) == 1 and tab.count(css(".surface.ramp")) == 0
+  tab.press("escape")
+  slip(tab, sign, 0.0, 0.0)
+  expect tab.count(css(".surface.ramp")) == 1
+}
