@@ -49,9 +49,10 @@ aside {
 /* A narrow or low window scrolls, with the panel under the map. */
 @media (max-width: 860px), (max-height: 520px) {
   main { display: block; height: auto; }
-  /* The margins give way to a scroll bar before the map does. */
-  .valley { grid-template-rows: none; padding-inline: clamp(0px, (100% - 344px) / 2, 8px); }
+  .valley { grid-template-rows: none; padding-inline: 8px; }
   /* A finger on the map builds, so the map has to leave room to scroll by. */
   .stage { width: 100%; max-height: 80svh; aspect-ratio: 1080 / 716; }
+  /* It spreads into the margins before a scroll bar can make it too small. */
+  .stage { min-width: min(344px, 100% + 16px); justify-self: center; }
   aside { border-left: none; }
 }
