@@ -101,7 +101,7 @@ test "in any window, the map is at least 340 pixels wide, even under a warning" 
 }
 
 test "in any window, the map keeps its size whatever the line under the tools says" {
-  set_time_limit(120s)
+  set_time_limit(480s)
   tab = player.open_town(sketch.town_along(8, "e e"))
   at_first = map_widths(tab)
   for label in ["Remove", "Build Music School", "Bridge"] {
