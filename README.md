@@ -20,7 +20,8 @@ It's written in Stet, whose pages are experimental. This one has only been tried
   same tiles, or along a straight line in any direction. Going and coming, you may stray up to 12 of
   the map's units to either side of that line, where a tile is 78 wide. If you come back to where
   you began, nothing changes, unless a road was half drawn or a building is in hand. A ring that's
-  drawn through the tiles' centers gets built.
+  drawn through the tiles' centers gets built. One limit is that a very sloppy sharp corner can read
+  as coming back.
 - With any tool, a press is a click if it stays within 12 of the map's units or 8 pixels on the
   screen, whichever is more. Anything longer is a drag, even if it comes back or leaves the map.
 - **Remove** takes the building or piece of road that you click, or the roads that you drag along,
@@ -45,7 +46,8 @@ It's written in Stet, whose pages are experimental. This one has only been tried
   press within half a second and 16 pixels of where the first was let go, or 32 for a finger.
 - In a window that's at most 860 pixels wide or 520 high, the panel is under the map, and the page
   scrolls. The whole map always fits on the screen, and keeps its size whatever is in hand. In any
-  window of 360 by 320 or more, it's at least 340 pixels wide.
+  window of 360 by 320 or more, it's at least 340 pixels wide. One limit is that the toolbar sticks
+  out of the narrowest desktop windows, of about 360 pixels or less.
 
 These must always hold:
 
