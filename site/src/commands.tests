@@ -50,3 +50,12 @@ test "the help opens and closes" {
   tab.click("Back to town")
   expect not tab.is_visible("Corners")
 }
+
+test "keys lay two bridges and remove them, with a cursor that starts at home" {
+  tab = open_game()
+  tab.focus(css("#map"))
+  press_all(tab, "3 right right right space right right space")
+  expect tab.count(css(".surface.bridge")) == 2 and player.glance(tab) == ("", "6 coins", 6)
+  press_all(tab, "4 left space")
+  expect tab.count(css(".surface.bridge")) == 0 and player.glance(tab) == ("", "12 coins", 4)
+}

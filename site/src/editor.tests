@@ -1,4 +1,4 @@
-import test_tabs { css }
+import test_tabs { BrowserTab, css }
 import ./player { click_point, click_tile, drag, hover, open_game, text_of }
 import ./rules/sketch { at }
 
@@ -144,4 +144,35 @@ test "a drag around a ring lays it" {
   tab = open_game()
   drag(tab, [(3, 6), (3, 7), (3, 8), (2, 7), (3, 6)])
   expect player.glance(tab) == ("", "8 coins", 8)
+}
+
+fn tool_in_hand(tab: BrowserTab) -> Text {
+  ["Street", "Ramp", "Bridge", "Remove"]
+    .filter(label => tab.attribute(label, "aria-pressed") == "true")
+    .join(" | ")
+}
+
+test "finishing a year or starting again picks Street, and other changes of town keep the tool" {
+  set_time_limit(120s)
+  tab = player.open_town(sketch.town_along(1, sketch.fine_town(1).0))
+  player.click_all(tab, ["Remove", "On to year 2"])
+  expect tool_in_hand(tab) == "Street"
+
+  tab.click("Remove")
+  for label in ["Go back to year 1", "Use this town", "Return to the present", "Undo", "Redo"] {
+    if label is "Go back to year 1" | "Use this town" { tab.click("Album") }
+    tab.click(label)
+    expect (label, tool_in_hand(tab)) == (label, "Remove")
+  }
+
+  player.click_all(tab, ["Album", "Start a new town", "Start again"])
+  expect tool_in_hand(tab) == "Street"
+}
+
+test "pressing Build a second time puts the building down, and picks Street" {
+  tab = open_game()
+  player.click_all(tab, ["Remove", "Build Bakery"])
+  expect tab.count(css(".site")) == 6
+  tab.click("Build Bakery")
+  expect tab.count(css(".site")) == 0 and tool_in_hand(tab) == "Street"
 }

@@ -147,3 +147,22 @@ test "a quick click elsewhere counts, and so do both halves of a double click on
   tab.double_click(css("#map"))
   expect buildings(tab) == 1 and glance(tab) == ("", "14 coins", 2)
 }
+
+test "a quick click 20 pixels from the one that closed How to play counts, and one at 12 doesn't" {
+  set_time_limit(120s)
+  (pixels, is_taken) = each((20.0, true), (12.0, false))
+  tab = player.open_town(town_along(8, fine_town(8).0))
+  click_all(tab, ["Remove", "How to play"])
+  (map, bakery) = (tab.bounding_box(css("#map")), layout.center(at(2, 4)).plus(0.0, -12.0))
+  scale = map.width / layout.width
+  spot = Point { x: map.x + bakery.x * scale, y: map.y + bakery.y * scale }
+  for point in [spot.plus(0.0 - pixels, 0.0), spot] {
+    hold_screen(tab, point, false)
+    tab.pointer_up()
+    expect tab.count(css(".help")) == 0
+  }
+
+  expect buildings(tab) == if is_taken { 6 } else { 7 }
+  expect (tab.count(css("#map [data-place=bakery]")) == 0) == is_taken
+  expect tab.is_enabled("Undo") == is_taken
+}

@@ -327,3 +327,58 @@ test "on a phone, Ramp misses the edge of a round sign, and not its middle" {
   slip(tab, sign, 0.0, 0.0)
   expect tab.count(css(".surface.ramp")) == 1
 }
+
+fn has_piece(tab: BrowserTab, one: Tile, other: Tile) -> Bool {
+  course = streets.course(:street, min(one, other), max(one, other))
+  tab.count(css("#map .surface[d='{course}']")) == 1
+}
+
+test "a click on the sky drops a half-drawn road, and the next click only begins another" {
+  tab = player.open_game()
+  player.click_tile(tab, 3, 6)
+  expect tab.count(css(".anchor")) == 1
+  click_point(tab, Point { x: 590.0, y: 10.0 })
+  expect tab.count(css(".anchor")) == 0
+  player.click_tile(tab, 5, 6)
+  expect tab.attribute(css(".anchor"), "transform") == layout.center(at(5, 6)).translation()
+  expect stock(tab) == (2, 4, "12 coins") and tab.is_disabled("Undo")
+}
+
+test "a road's second click can be dragged on, or back along the road that was aimed" {
+  (dragged, laid, coins) = each<(List<(Int, Int)>, Int, Str)>(
+    ([(5, 6), (5, 7)], 3, "9 coins"),
+    ([(5, 6), (5, 7), (5, 6)], 2, "10 coins"),
+    ([(5, 6), (4, 6)], 1, "11 coins"),
+    ([(5, 6), (5, 7), (5, 6), (4, 6)], 1, "11 coins"),
+  )
+
+  tab = player.open_game()
+  player.click_tile(tab, 3, 6)
+  player.drag(tab, dragged)
+  expect stock(tab) == (2, 4 + laid, coins)
+  way = [at(3, 6), at(4, 6), at(5, 6), at(5, 7)]
+  for i in 0..laid { expect has_piece(tab, way[i], way[i + 1]) }
+}
+
+test "a drag with Remove from near a street's end starts at that end's tile" {
+  end = each(at(3, 4), at(3, 6))
+  tab = player.open_game()
+  tab.click("Remove")
+  expect has_piece(tab, at(3, 5), end)
+  point_at(tab, layout.center(at(3, 5)).plus(-8.0, 12.0))
+  tab.pointer_down()
+  point_at(tab, layout.center(end))
+  tab.pointer_up()
+  expect stock(tab) == (2, 3, "13 coins") and not has_piece(tab, at(3, 5), end)
+}
+
+test "a click on a tile's bare ground takes its building, or else all its roads" {
+  tab = player.open_game()
+  tab.click("Remove")
+  click_point(tab, layout.center(at(3, 4)).plus(-25.0, 15.0))
+  expect stock(tab) == (1, 4, "12 coins") and not is_standing(tab, :nursery)
+  tab.click("Undo")
+  click_point(tab, layout.center(at(3, 5)).plus(25.0, 5.0))
+  expect stock(tab) == (2, 2, "14 coins")
+  expect not has_piece(tab, at(3, 5), at(3, 4)) and not has_piece(tab, at(3, 5), at(3, 6))
+}
