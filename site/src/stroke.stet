@@ -18,24 +18,25 @@ const click_pixels = 8.01
 // What's drawn in front at the point that's pressed.
 pub type Target = sign(Link) | building(Tile) | road(Link) | ground
 
-// `holds_road` means that the first two tiles are the ends of a piece of road that was pressed.
-// `hidden_road` is a piece whose middle is behind the building that was pressed.
-// `clicked_road` is a piece that was pressed near one end. A drag starts from that end's tile.
-// `is_taken_back` means that a drag has come all the way back along its trail.
-pub type Stroke {
-  tiles: List<Tile>,
-  began: Point,
-  holds_road: Bool = false,
-  hidden_road: Link? = none,
-  clicked_road: Link? = none,
-  has_moved: Bool = false,
-  has_left_tile: Bool = false,
-  trail: Trail? = none,
-  is_taken_back: Bool = false,
-}
+// What a press has taken hold of. That decides what a click works on, and where a drag starts.
+type Grip =
+  // The tile that was pressed, or the path that a road's first click aimed at it.
+  | tiles(List<Tile>)
+  // A piece of road, by its middle or its sign. A drag keeps hold of it.
+  | piece(Link)
+  // A piece of road, near one end. A click works on the piece, and a drag starts from that end.
+  | piece_end(Link)
+  // A building that hides the middle of a piece of road. A drag may be meant for that piece.
+  | building(site: Tile, hidden: Link)
 
-// A press goes to what's drawn in front: a sign, then a building, then a road, and then the ground.
-// Returns none if there's nothing at this point to use the tool on.
+// A stroke is a click until it has a drag, and any grip can be clicked or dragged.
+pub type Stroke { began: Point, grip: Grip, drag: Drag? = none }
+
+// `is_taken_back` means that a drag has come all the way back along its trail.
+data Drag { tiles: List<Tile>, trail: Trail, is_taken_back: Bool = false }
+
+// Only Remove goes by what's drawn in front. Ramp looks for the middle of a road, and the other
+// tools see just the tile. Returns none if there's nothing at this point to use the tool on.
 pub fn begin(town: Town, tool: Tool, point: Point, target: Target = :ground) -> Stroke? {
   claim if result is some(click) { click.is_click_at(point) }
 
@@ -52,51 +53,40 @@ pub fn begin(town: Town, tool: Tool, point: Point, target: Target = :ground) -> 
     }
   }
 
-  match (tool, target, road_at(town, point)) {
-    (:bulldozer, :sign(link), _) => hold(link, point)
-    (:bulldozer, :building(site), hidden_road) => Stroke {
-      tiles: [site],
-      began: point,
-      hidden_road,
+  grip = match tool {
+    :bulldozer => grip_to_remove(town, point, target)
+    :road(:ramp) => grip_piece_or_tile(town, point)
+    else => grip_tile(point)
+  }
+
+  Stroke { began: point, grip: try grip }
+}
+
+fn grip_to_remove(town: Town, point: Point, target: Target) -> Grip? {
+  match target {
+    :sign(link) => :piece(link)
+    :building(site) => if road_at(town, point) is some(hidden) {
+      :building(site, hidden)
+    } else {
+      :tiles([site])
     }
-    (:bulldozer, _, _) if layout.tile_at(point, reach: center_reach) is some(tile) => Stroke {
-      tiles: [tile],
-      began: point,
-    }
-    (:bulldozer, :road(link), nearest) if nearest != link => Stroke {
-      tiles: [ends(link, point).1],
-      began: point,
-      clicked_road: link,
-    }
-    (:bulldozer | :road(:ramp), _, some(link)) => hold(link, point)
-    else => Stroke { tiles: [try layout.tile_at(point)], began: point }
+    :road(link) => grip_center(point) else grip_road(town, point, link)
+    :ground => grip_center(point) else try grip_piece_or_tile(town, point)
   }
 }
 
-fn hold(link: Link, point: Point) -> Stroke {
-  (far, near) = ends(link, point)
-  Stroke { tiles: [far, near], began: point, holds_road: true }
+fn grip_road(town: Town, point: Point, link: Link) -> Grip {
+  if road_at(town, point) == link { :piece(link) } else { :piece_end(link) }
 }
 
-// The end that's farther from the point, and then the nearer one.
-fn ends(link: Link, point: Point) -> (Tile, Tile) {
-  if layout.center(link.first).distance(point) < layout.center(link.second).distance(point) {
-    (link.second, link.first)
-  } else {
-    (link.first, link.second)
-  }
+fn grip_piece_or_tile(town: Town, point: Point) -> Grip? {
+  if road_at(town, point) is some(link) { :piece(link) } else { grip_tile(point) }
 }
 
-// The second of two clicks carries on from the path that was aimed.
-pub fn carry_on(take aimed: List<Tile>, point: Point) -> Stroke {
-  claim result.is_click_at(point)
+fn grip_tile(point: Point) -> Grip? { :tiles([try layout.tile_at(point)]) }
 
-  Stroke { tiles: aimed, began: point }
-}
-
-spec fn Stroke.is_click_at(self, point: Point) -> Bool {
-  not @has_moved and identical(@began, point)
-}
+// A tile's center stands for the whole tile, whichever road is drawn there.
+fn grip_center(point: Point) -> Grip? { :tiles([try layout.tile_at(point, reach: center_reach)]) }
 
 // The piece of road whose middle is nearest, if that's within reach.
 fn road_at(town: Town, point: Point) -> Link? {
@@ -107,84 +97,128 @@ fn road_at(town: Town, point: Point) -> Link? {
 
 fn middle(link: Link) -> Point { layout.midpoint(link.first, link.second) }
 
-// Roads meet at about 60°, so a move within 30° of one, either way, is along that one.
-fn runs_along(link: Link, from: Point, to: Point) -> Bool {
-  bearing = layout.center(link.first).degrees_to(layout.center(link.second))
-  ((from.degrees_to(to) - bearing) / 360.0 * layout.full_turn).sin().abs() <= 0.5
+// The second of two clicks carries on from the path that was aimed.
+pub fn carry_on(take aimed: List<Tile>, point: Point) -> Stroke {
+  claim result.is_click_at(point)
+
+  Stroke { began: point, grip: :tiles(aimed) }
 }
 
-// The bulldozer clears a path of one tile, which only a click may do.
+spec fn Stroke.is_click_at(self, point: Point) -> Bool {
+  not @has_moved() and identical(@began, point)
+}
+
+fn Stroke.has_moved(self) -> Bool { @drag is not none }
+
+// The tiles that the tool is used on if the stroke ends now.
 pub fn Stroke.path(self, tool: Tool) -> List<Tile> {
-  if not @has_moved and @clicked_road is some(link) { return [link.first, link.second] }
-  if @holds_road and @is_taken_back { return [] }
-  if tool == :bulldozer and @has_moved and @tiles.size == 1 { [] } else { @tiles }
+  drag = @drag else return @clicked_tiles()
+  if @grip is :piece(_) and drag.is_taken_back { return [] }
+
+  // Remove clears a path of one tile, which only a click may do.
+  if tool == :bulldozer and drag.tiles.size == 1 { [] } else { drag.tiles }
 }
 
 pub proof fn a_drag_with_remove_spares_buildings(town: Town, drag: Stroke) {
-  require drag.has_moved
+  require drag.has_moved()
   claim identical(tools.apply(town, :bulldozer, drag.path(:bulldozer)).town.sites, town.sites)
 }
 
 // The tile that was pressed, if the pointer has stayed there.
 pub fn Stroke.clicked_tile(self) -> Tile? {
-  if @tiles is [tile] and not @has_moved { tile } else { none }
+  if not @has_moved() and @grip is :tiles([tile]) { tile } else { none }
+}
+
+fn Stroke.clicked_tiles(self) -> List<Tile> {
+  match @grip {
+    :tiles(tiles) => tiles
+    :piece(link) => [@far_end(link), @near_end(link)]
+    :piece_end(link) => [link.first, link.second]
+    :building(site, _) => [site]
+  }
+}
+
+fn Stroke.new_drag(self) -> Drag {
+  tiles: List<Tile> = if @grip is :piece_end(link) { [@near_end(link)] } else { @clicked_tiles() }
+  Drag { tiles, trail: Trail(@began, tiles) }
+}
+
+fn Stroke.near_end(self, link: Link) -> Tile {
+  (first, second) = (layout.center(link.first), layout.center(link.second))
+  if first.distance(@began) < second.distance(@began) { link.first } else { link.second }
+}
+
+fn Stroke.far_end(self, link: Link) -> Tile {
+  if @near_end(link) == link.first { link.second } else { link.first }
 }
 
 // `pixel` is the size of one of the screen's pixels, in the map's units.
 pub fn Stroke.move(edit self, point: Point, pixel: F64 = 1.0) {
-  claim if old @stays_a_click(point, pixel) { identical(self, old self) } else { @has_moved }
+  claim if old @stays_a_click(point, pixel) { identical(self, old self) } else { @has_moved() }
 
-  @drag_to(point, pixel, layout.tile_at(point, reach: drag_reach))
+  @follow(point, pixel, layout.tile_at(point, reach: drag_reach))
 }
 
 pub fn Stroke.end(edit self, point: Point, pixel: F64 = 1.0) {
-  claim if old @stays_a_click(point, pixel) { identical(self, old self) } else { @has_moved }
+  claim if old @stays_a_click(point, pixel) { identical(self, old self) } else { @has_moved() }
 
-  @drag_to(point, pixel, layout.tile_at(point))
+  @follow(point, pixel, layout.tile_at(point))
 }
 
 // A hand that shakes a little hasn't begun a drag.
 spec fn Stroke.stays_a_click(self, point: Point, pixel: F64) -> Bool {
-  not @has_moved and (point.distance(@began) <= 12.0 or point.distance(@began) <= 8.01 * pixel)
+  not @has_moved() and (point.distance(@began) <= 12.0 or point.distance(@began) <= 8.01 * pixel)
 }
 
 fn Stroke.is_near_start(self, point: Point, pixel: F64) -> Bool {
   point.distance(@began) <= click_units or point.distance(@began) <= click_pixels * pixel
 }
 
-// Any tiles that a quick pointer skipped are filled in, as if it had gone through each.
-fn Stroke.drag_to(edit self, point: Point, pixel: F64, tile: Tile?) {
-  is_near_start = @is_near_start(point, pixel)
-  if not is_near_start { @has_moved = true }
-  if not @has_moved { return }
+// `tile` is the one that the pointer has reached, or none if it's between tiles.
+fn Stroke.follow(edit self, point: Point, pixel: F64, tile: Tile?) {
+  if not @has_moved() and @is_near_start(point, pixel) { return }
 
-  // A drag along a hidden road is meant for that road, and not for the building in front of it.
-  if not @has_left_tile and @hidden_road is some(link) and runs_along(link, @began, point) {
-    self = Stroke { ..hold(link, @began), has_moved: true }
+  @settle_hidden_road(point)
+  var drag = @drag.take() else @new_drag()
+  drag.trail.move(point)
+  drag.is_taken_back = drag.trail.points().all(passed => @is_near_start(passed, pixel))
+  drag.reach(tile, @grip is :piece(_))
+  @drag = drag
+}
+
+// A drag along a hidden road is meant for that road, and starts again with hold of it. One that has
+// already reached another tile was meant for the building's.
+fn Stroke.settle_hidden_road(edit self, point: Point) {
+  :building(site, hidden) = @grip else return
+  if @drag is some(drag) and drag.tiles != [site] {
+    @grip = :tiles([site])
+  } else if runs_along(hidden, @began, point) {
+    self = Stroke { began: @began, grip: :piece(hidden) }
   }
+}
 
-  var track = @trail.take() else Trail(@began, @tiles)
-  track.move(point)
-  @is_taken_back = is_near_start and track.points().all(passed => @is_near_start(passed, pixel))
+// Roads meet at about 60°, so a move within 30° of one, either way, is along that one.
+fn runs_along(link: Link, from: Point, to: Point) -> Bool {
+  bearing = layout.center(link.first).degrees_to(layout.center(link.second))
+  ((from.degrees_to(to) - bearing) / 360.0 * layout.full_turn).sin().abs() <= 0.5
+}
 
-  // Between tiles, the path stays as it is.
+// Any tiles that a quick pointer skipped are filled in. Between tiles, the path stays as it is.
+fn Drag.reach(edit self, tile: Tile?, holds_piece: Bool) {
   if @is_taken_back {
-    @tiles = track.tiles()
+    @tiles = @trail.tiles()
   } else if tile is some(reached) {
-    @tiles = track.tiles()
-    for next in hex.line(@tiles[@tiles.size - 1], reached) { @step_to(next) }
-    track.set_tiles(@tiles)
+    @tiles = @trail.tiles()
+    for next in hex.line(@tiles[@tiles.size - 1], reached) { @step_to(next, holds_piece) }
+    @trail.set_tiles(@tiles)
   }
-
-  @trail = track
 }
 
 // Going back a tile takes back the last step, but a piece of road that's held is kept.
-fn Stroke.step_to(edit self, next: Tile) {
-  @has_left_tile = true
+fn Drag.step_to(edit self, next: Tile, holds_piece: Bool) {
   if @tiles.size < 2 or @tiles[@tiles.size - 2] != next {
     @tiles.push(next)
-  } else if @holds_road and @tiles.size == 2 {
+  } else if holds_piece and @tiles.size == 2 {
     @tiles.reverse()
   } else {
     @tiles.pop()
