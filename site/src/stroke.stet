@@ -29,11 +29,8 @@ type Grip =
   // A building that hides the middle of a piece of road. A drag may be meant for that piece.
   | building(site: Tile, hidden: Link)
 
-// A stroke is a click until it has a drag, and any grip can be clicked or dragged.
-pub type Stroke { began: Point, grip: Grip, drag: Drag? = none }
-
-// `is_taken_back` means that a drag has come all the way back along its trail.
-data Drag { tiles: List<Tile>, trail: Trail, is_taken_back: Bool = false }
+// A stroke is a click until it has a trail, and any grip can be clicked or dragged.
+pub type Stroke { began: Point, grip: Grip, trail: Trail? = none }
 
 // Only Remove goes by what's drawn in front. Ramp looks for the middle of a road, and the other
 // tools see just the tile. Returns none if there's nothing at this point to use the tool on.
@@ -108,15 +105,14 @@ spec fn Stroke.is_click_at(self, point: Point) -> Bool {
   not @has_moved() and identical(@began, point)
 }
 
-fn Stroke.has_moved(self) -> Bool { @drag is not none }
+fn Stroke.has_moved(self) -> Bool { @trail is not none }
 
 // The tiles that the tool is used on if the stroke ends now.
 pub fn Stroke.path(self, tool: Tool) -> List<Tile> {
-  drag = @drag else return @clicked_tiles()
-  if @grip is :piece(_) and drag.is_taken_back { return [] }
+  tiles = @trail?.path() else return @clicked_tiles()
 
   // Remove clears a path of one tile, which only a click may do.
-  if tool == :bulldozer and drag.tiles.size == 1 { [] } else { drag.tiles }
+  if tool == :bulldozer and tiles.size == 1 { [] } else { tiles }
 }
 
 pub proof fn a_drag_with_remove_spares_buildings(town: Town, drag: Stroke) {
@@ -138,9 +134,9 @@ fn Stroke.clicked_tiles(self) -> List<Tile> {
   }
 }
 
-fn Stroke.new_drag(self) -> Drag {
+fn Stroke.new_trail(self) -> Trail {
   tiles: List<Tile> = if @grip is :piece_end(link) { [@near_end(link)] } else { @clicked_tiles() }
-  Drag { tiles, trail: Trail(@began, tiles) }
+  Trail(@began, tiles, holds_piece: @grip is :piece(_))
 }
 
 fn Stroke.near_end(self, link: Link) -> Tile {
@@ -179,18 +175,16 @@ fn Stroke.follow(edit self, point: Point, pixel: F64, tile: Tile?) {
   if not @has_moved() and @is_near_start(point, pixel) { return }
 
   @settle_hidden_road(point)
-  var drag = @drag.take() else @new_drag()
-  drag.trail.move(point)
-  drag.is_taken_back = drag.trail.points().all(passed => @is_near_start(passed, pixel))
-  drag.reach(tile, @grip is :piece(_))
-  @drag = drag
+  var track = @trail.take() else @new_trail()
+  track.move(point, tile, passed => @is_near_start(passed, pixel))
+  @trail = track
 }
 
-// A drag along a hidden road is meant for that road, and starts again with hold of it. One that has
-// already reached another tile was meant for the building's.
+// A drag along a hidden road is meant for that road, and starts again with hold of it. Once a drag
+// has reached another tile, it's too late for that.
 fn Stroke.settle_hidden_road(edit self, point: Point) {
   :building(site, hidden) = @grip else return
-  if @drag is some(drag) and drag.tiles != [site] {
+  if @trail is some(track) and track.path() != [site] {
     @grip = :tiles([site])
   } else if runs_along(hidden, @began, point) {
     self = Stroke { began: @began, grip: :piece(hidden) }
@@ -201,26 +195,4 @@ fn Stroke.settle_hidden_road(edit self, point: Point) {
 fn runs_along(link: Link, from: Point, to: Point) -> Bool {
   bearing = layout.center(link.first).degrees_to(layout.center(link.second))
   ((from.degrees_to(to) - bearing) / 360.0 * layout.full_turn).sin().abs() <= 0.5
-}
-
-// Any tiles that a quick pointer skipped are filled in. Between tiles, the path stays as it is.
-fn Drag.reach(edit self, tile: Tile?, holds_piece: Bool) {
-  if @is_taken_back {
-    @tiles = @trail.tiles()
-  } else if tile is some(reached) {
-    @tiles = @trail.tiles()
-    for next in hex.line(@tiles[@tiles.size - 1], reached) { @step_to(next, holds_piece) }
-    @trail.set_tiles(@tiles)
-  }
-}
-
-// Going back a tile takes back the last step, but a piece of road that's held is kept.
-fn Drag.step_to(edit self, next: Tile, holds_piece: Bool) {
-  if @tiles.size < 2 or @tiles[@tiles.size - 2] != next {
-    @tiles.push(next)
-  } else if holds_piece and @tiles.size == 2 {
-    @tiles.reverse()
-  } else {
-    @tiles.pop()
-  }
 }

@@ -1,63 +1,105 @@
-// Where a drag has been, less what it has taken back. A line can meet different tiles each way, so
-// it takes the pointer's own track to tell that a drag is coming back.
+// The tiles that a drag has covered, less what it has taken back.
+//
+// A drag is taken back by returning through the same tiles, or along a straight line. A line can
+// meet different tiles each way, so it takes the pointer's own track to tell that it's coming back.
 import ./map/layout { Point }
 import ./rules/hex { Tile }
 
 // How far a hand may stray to either side of a straight line.
 const stray = 12.0
 
-// A point that the drag has passed, and the tiles that it had by then.
-data Mark { point: Point, tiles: List<Tile> }
+// It may stray to one side on the way out, and to the other on the way back.
+const widest_gap = 2.0 * stray
 
-// `turn` is where the drag turned, while it's coming back.
-pub type Trail { marks: List<Mark>, turn: Point? = none } where marks.size > 0
+// A line that's drawn between two points that have strayed is tilted, which spreads the others wider
+// still. One more stray allows for that, and any more would take in the valley's flattest rings.
+const widest_spread = widest_gap + stray
 
-pub fn Trail.new(point: Point, tiles: [Tile]) -> Trail { Trail { marks: [Mark { point, tiles }] } }
+// To be coming back, a drag has to go this far back for each unit that it goes aside. That's about
+// 20°, which is half of the sharpest corner that two roads make on the map.
+const back_per_aside = 3.0
 
-pub fn Trail.points(self) -> List<Point> { @marks.map(mark => mark.point) }
+// A point that the pointer has passed, and how many of the steps it had made by then.
+data Mark { point: Point, step_count: Int }
 
-pub fn Trail.tiles(self) -> List<Tile> { @marks[@marks.size - 1].tiles }
+pub type Trail {
+  // Each tile that the drag has stepped on, going or coming back. The path is worked out from these.
+  steps: List<Tile>,
+  // The pointer's track, from the press to where it is now.
+  marks: List<Mark>,
+  // The first two steps are a piece of road that was pressed, which stepping back doesn't give up.
+  holds_piece: Bool,
+  // Where the pointer turned, while it's coming back along a straight line.
+  turn: Point? = none,
+  // All that's left of the track is as near to the press as a click would be.
+  is_all_taken_back: Bool = false,
+} where steps.size > 0 and marks.size > 0
 
-// Steps that were taken back tile by tile leave the trail too.
-pub fn Trail.set_tiles(edit self, tiles: [Tile]) {
-  point = @end()
-  while @marks.size > 1 and @tiles().size > tiles.size { @marks.pop() }
-  @add(point)
-  @marks[@marks.size - 1].tiles = tiles
+pub fn Trail.new(point: Point, tiles: [Tile], holds_piece: Bool) -> Trail {
+  Trail { steps: tiles, marks: [Mark { point, step_count: tiles.size }], holds_piece }
 }
 
-pub fn Trail.move(edit self, point: Point) {
-  @turn = @take_back(point)
-  @add(point)
+pub fn Trail.path(self) -> List<Tile> {
+  if @holds_piece and @is_all_taken_back { [] } else { @path_after(@steps.size) }
 }
 
-fn Trail.end(self) -> Point { @marks[@marks.size - 1].point }
+// A step to the tile before undoes the last one. On a piece that's held, it just turns around.
+fn Trail.path_after(self, step_count: Int) -> List<Tile> {
+  var path = List<Tile>()
+  for tile in @steps[..step_count] {
+    if path.size < 2 or path[path.size - 2] != tile {
+      path.push(tile)
+    } else if @holds_piece and path.size == 2 {
+      path.reverse()
+    } else {
+      path.pop()
+    }
+  }
 
-fn Trail.add(edit self, point: Point) {
-  if point != @end() { @marks.push(Mark { point, tiles: @tiles() }) }
+  path
 }
 
-// If a move to this point comes back along a straight stretch of the trail, this cuts that stretch
-// off, and returns where the drag turned.
-fn Trail.take_back(edit self, point: Point) -> Point? {
-  pointer = @end()
+// `tile` is the one that the pointer has reached. Between tiles it's none, and the path stays as it
+// is, so steps outlast the marks that were cut until the pointer is on a tile again.
+pub fn Trail.move(edit self, point: Point, tile: Tile?, is_near_start: fn(Point) -> Bool) {
+  @turn = @cut_track(point)
+  @mark(point)
+  @is_all_taken_back = @marks.all(mark => is_near_start(mark.point))
+  if @is_all_taken_back or tile is not none { @steps.truncate(@last_mark().step_count) }
+  if not @is_all_taken_back and tile is some(reached) { @step_to(reached, point) }
+}
+
+fn Trail.last_mark(self) -> Mark { @marks[@marks.size - 1] }
+
+fn Trail.mark(edit self, point: Point) {
+  if point != @last_mark().point { @marks.push(Mark { ..@last_mark(), point }) }
+}
+
+// Any tiles that a quick pointer skipped are filled in, as if it had gone through each.
+fn Trail.step_to(edit self, tile: Tile, point: Point) {
+  here = @steps[@steps.size - 1]
+  if tile == here { return }
+  @steps += hex.line(here, tile)
+
+  // If those steps went back, the track to the tiles that they gave up is forgotten too.
+  length = @path_after(@steps.size).size
+  while @marks.size > 1 and @path_after(@last_mark().step_count).size > length { @marks.pop() }
+  @mark(point)
+  @marks[@marks.size - 1].step_count = @steps.size
+}
+
+// If a move to this point comes back along a straight stretch of the track, this cuts off the
+// longest such stretch, and returns where the pointer turned.
+fn Trail.cut_track(edit self, point: Point) -> Point? {
+  move = Line { from: @last_mark().point, to: point }
   for i in 1..@marks.size {
-    // The move has to end beside this bit of the trail, or shoot past it.
-    (from, to) = (@marks[i - 1].point, @marks[i].point)
-    share = point.share_along(from, to)
-    if share >= 1.0 or max(share, pointer.share_along(from, to)) < 0.0 { continue }
-    cut = from.toward(to, max(share, 0.0))
-    gap = cut.distance(pointer.toward(point, cut.share_along(pointer, point).clamp(0.0, 1.0)))
-    if gap > 2.0 * stray { continue }
-
+    (cut, gap) = meet(Line { from: @marks[i - 1].point, to: @marks[i].point }, move) else continue
     stretch = @marks[i..].map(mark => mark.point)
-    far = stretch.max_by(passed => passed.distance(cut)) else panic("it begins with `to`")
+    far = stretch.max_by(passed => passed.distance(cut)) else panic("it has mark i")
     turn = @turn else far
-
-    // A shaking hand comes back a little too, and so does a sharp corner as it goes aside.
-    if cut.distance(turn) > stray + 3.0 * gap and is_straight(stretch + [point], cut, far) {
+    if has_come_back(cut.distance(turn), gap) and is_straight(stretch + [point], cut, far) {
       @marks.truncate(i)
-      @add(cut)
+      @mark(cut)
       return turn
     }
   }
@@ -65,7 +107,22 @@ fn Trail.take_back(edit self, point: Point) -> Point? {
   none
 }
 
-// The line's far end may have strayed too, which tilts it. Any more room would take in flat rings.
+data Line { from: Point, to: Point }
+
+// The point of this bit of track that a move has come back to, and the gap between it and the move.
+// The move has to end beside the bit or shoot past it, and be no farther off than a hand strays.
+fn meet(bit: Line, move: Line) -> (Point, F64)? {
+  share = move.to.share_along(bit.from, bit.to)
+  if share >= 1.0 or max(share, move.from.share_along(bit.from, bit.to)) < 0.0 { return none }
+  cut = bit.from.toward(bit.to, max(share, 0.0))
+  nearest = move.from.toward(move.to, cut.share_along(move.from, move.to).clamp(0.0, 1.0))
+  gap = cut.distance(nearest)
+  if gap > widest_gap { none } else { (cut, gap) }
+}
+
+// A shaking hand comes back by up to a stray, and a sharp corner comes back as it goes aside.
+fn has_come_back(back: F64, aside: F64) -> Bool { back > stray + back_per_aside * aside }
+
 fn is_straight(points: [Point], from: Point, to: Point) -> Bool {
   var left = 0.0, right = 0.0
   for point in points {
@@ -74,5 +131,5 @@ fn is_straight(points: [Point], from: Point, to: Point) -> Bool {
     right = max(right, aside)
   }
 
-  max(left, right) <= 2.0 * stray and left + right <= 3.0 * stray
+  max(left, right) <= widest_gap and left + right <= widest_spread
 }
