@@ -1,7 +1,7 @@
 // The family album, which has a picture, a town and a time for each year that's been finished.
 import icons { Icon }
 import widgets/dialog { Dialog }
-import ./editor
+import ./editor { Change }
 import ./game
 import ./map/miniature { Miniature }
 import ./panel/portrait { Portrait }
@@ -22,14 +22,9 @@ pub fn open_at(year: Year) {
   Window.scroll_into_view("photo-{year}")
 }
 
-fn go_back(year: Year) {
+fn close_with(change: Change) {
   @is_open = false
-  editor.go_back(year)
-}
-
-fn use_town(year: Year) {
-  @is_open = false
-  editor.use_town(year)
+  editor.change_game(change)
 }
 
 pub view Stars(count: Int) {
@@ -54,9 +49,7 @@ view Album() {
       return
     }
 
-    editor.pick(:road(:street))
-    game.start_over()
-    @is_open = false
+    close_with(:start_over)
   }
 
   <Dialog class="album" aria-label="The family album" on.close={@is_open = false}>
@@ -97,7 +90,7 @@ view Photo(year: Year) {
           <span class="target muted">{target}</span>
         }
       </figcaption>
-      <button on.click={go_back(year)}>"Go back to year {year}"</button>
+      <button on.click={close_with(:go_back(year))}>"Go back to year {year}"</button>
       if game.towns.get(year) is some(town) { <UseButton town={town}/> }
     } else {
       <div class="blank">"Year {year}"</div>
@@ -112,7 +105,7 @@ view UseButton(town: Town) {
   <button
     aria-describedby="title-{town.year}"
     disabled={@is_too_dear}
-    on.click={use_town(town.year)}
+    on.click={close_with(:use_town(town.year))}
   >
     "Use this town"
   </button>

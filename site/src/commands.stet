@@ -26,8 +26,8 @@ pub fn run(chosen: Action) {
     :bridge => editor.pick(:road(:bridge))
     :remove => editor.pick(:bulldozer)
     :ride => playback.toggle()
-    :undo => editor.undo()
-    :redo => editor.redo()
+    :undo => editor.change_game(:undo)
+    :redo => editor.change_game(:redo)
     :cancel => editor.put_down()
     :help => help.open()
   }

@@ -11,7 +11,9 @@ import ./stroke { Stroke, Target }
 // After a click with a road tool, the player is aiming from that tile, and a second click builds.
 type Gesture = idle | dragging(Stroke) | aiming(Tile)
 
-pub var tool = Tool.road(:street)
+const street = Tool.road(:street)
+
+pub var tool = street
 pub var cursor: Tile? = none
 var gesture = Gesture.idle
 var last_refusal: Refusal? = none
@@ -47,7 +49,7 @@ pub fn cancel() {
 
 // Gives up the gesture, and any building that's waiting for a site.
 pub fn put_down() {
-  pick(if @tool is :building(_) { :road(:street) } else { @tool })
+  pick(if @tool is :building(_) { street } else { @tool })
 }
 
 // Another year may have no use for the building in hand, and another tab can change the year. A
@@ -58,29 +60,30 @@ task follow_year {
   put_down()
 }
 
-pub fn undo() {
-  put_down()
-  game.undo()
-}
+// Each way to change the game, other than building on the map.
+pub type Change =
+  | undo
+  | redo
+  | go_back(Year)
+  | use_town(Year)
+  | return_to_present
+  | finish_year
+  | start_over
 
-pub fn redo() {
-  put_down()
-  game.redo()
-}
+// The difference here is meant. Finishing a year or starting again is a fresh start, with Street in
+// hand. The others are part of the work that's under way, so a road tool or Remove stays in hand.
+pub fn change_game(change: Change) {
+  if change is :finish_year | :start_over { pick(street) } else { put_down() }
 
-pub fn go_back(year: Year) {
-  put_down()
-  game.go_back(year)
-}
-
-pub fn use_town(year: Year) {
-  put_down()
-  game.use_town(year)
-}
-
-pub fn return_to_present() {
-  put_down()
-  game.return_to_present()
+  match change {
+    :undo => game.undo()
+    :redo => game.redo()
+    :go_back(year) => game.go_back(year)
+    :use_town(year) => game.use_town(year)
+    :return_to_present => game.return_to_present()
+    :finish_year => game.finish_year()
+    :start_over => game.start_over()
+  }
 }
 
 pub fn press(point: Point, target: Target) {
@@ -128,6 +131,6 @@ fn finish() {
   done = copy @attempt
   @gesture = :idle
   @last_refusal = done.refusal
-  if @tool is :building(_) and done.refusal is none { @tool = :road(:street) }
+  if @tool is :building(_) and done.refusal is none { @tool = street }
   game.rebuild(done.town)
 }

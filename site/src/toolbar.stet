@@ -20,7 +20,7 @@ pub view Toolbar() {
         aria-label="Undo"
         data-tip="Undo"
         disabled={not game.can_undo}
-        on.click={editor.undo()}
+        on.click={editor.change_game(:undo)}
       >
         <Icon name={icons.undo_2}/>
       </button>
@@ -29,7 +29,7 @@ pub view Toolbar() {
         aria-label="Redo"
         data-tip="Redo"
         disabled={not game.can_redo}
-        on.click={editor.redo()}
+        on.click={editor.change_game(:redo)}
       >
         <Icon name={icons.redo_2}/>
       </button>

@@ -11,8 +11,8 @@ const stray = 12.0
 // It may stray to one side on the way out, and to the other on the way back.
 const widest_gap = 2.0 * stray
 
-// A line that's drawn between two points that have strayed is tilted, which spreads the others wider
-// still. One more stray allows for that, and any more would take in the valley's flattest rings.
+// A line between two points that have strayed is tilted, which spreads the others wider still. One
+// more stray allows for that, and any more would take in the valley's flattest rings.
 const widest_spread = widest_gap + stray
 
 // To be coming back, a drag has to go this far back for each unit that it goes aside. That's about
@@ -23,7 +23,7 @@ const back_per_aside = 3.0
 data Mark { point: Point, step_count: Int }
 
 pub type Trail {
-  // Each tile that the drag has stepped on, going or coming back. The path is worked out from these.
+  // Each tile that the drag has stepped on, going or coming back. The path comes from these.
   steps: List<Tile>,
   // The pointer's track, from the press to where it is now.
   marks: List<Mark>,

@@ -6,7 +6,7 @@ pub view VisitBanner() {
   if game.is_visiting {
     <section id="visit" aria-label="Visit">
       <p role="status">"Visiting year {game.year}"</p>
-      <button on.click={editor.return_to_present()}>"Return to the present"</button>
+      <button on.click={editor.change_game(:return_to_present)}>"Return to the present"</button>
     </section>
   }
 }

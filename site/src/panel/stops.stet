@@ -36,7 +36,7 @@ view Stop(place: Place, clock: Int?) {
       class.ghost={@is_built}
       aria-label="{@verb} {place.title}"
       aria-pressed={@is_in_hand}
-      on.click={editor.pick(if @is_in_hand { :road(:street) } else { :building(place) })}
+      on.click={if @is_in_hand { editor.put_down() } else { editor.pick(:building(place)) }}
     >
       {@verb}
     </button>

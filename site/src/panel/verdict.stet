@@ -24,8 +24,7 @@ view Problem(trouble: Trouble) {
 
 fn finish_year() {
   if game.is_visiting or game.year == last_year { album.open_at(game.year) }
-  editor.pick(:road(:street))
-  game.finish_year()
+  editor.change_game(:finish_year)
 }
 
 view Success() {
