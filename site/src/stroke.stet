@@ -194,5 +194,5 @@ fn Stroke.settle_hidden_road(edit self, point: Point) {
 // Roads meet at about 60°, so a move within 30° of one, either way, is along that one.
 fn runs_along(link: Link, from: Point, to: Point) -> Bool {
   bearing = layout.center(link.first).degrees_to(layout.center(link.second))
-  ((from.degrees_to(to) - bearing) / 360.0 * layout.full_turn).sin().abs() <= 0.5
+  (from.degrees_to(to) - bearing).to_radians().sin().abs() <= 0.5
 }

@@ -239,8 +239,7 @@ test "a straight drag from a tile's center and back changes nothing, with any ha
 ) {
   set_time_limit(120s)
   (town, center) = (sketch.drawn_town(8, seed), layout.center(start))
-  (angle, reach) = (F64(degrees) * layout.full_turn / 360.0, 13.0 + F64(length) * 4.0)
-  far = center.plus(reach * angle.cos(), reach * angle.sin())
+  far = center.ahead(F64(degrees), 13.0 + F64(length) * 4.0)
   points = [center]
     + stray(center, far, moves.0, hands.0, seed)
     + stray(far, center, moves.1, hands.1, seed +% 1)
@@ -331,11 +330,7 @@ test "every ring of three or four pieces that the valley can take is drawn, fast
           [first, second, third, last, first]
         }
 
-        corners = ring.map(tile => {
-          angle = dice.float() * layout.full_turn
-          layout.center(tile).plus(miss * angle.cos(), miss * angle.sin())
-        })
-
+        corners = ring.map(tile => layout.center(tile).ahead(dice.float() * 360.0, miss))
         expect path_after(:road(:street), through(corners, moves)) == ring
       }
     }

@@ -37,7 +37,12 @@ pub fn Point.aside_from(self, from: Point, to: Point) -> F64 {
 }
 
 pub fn Point.degrees_to(self, other: Point) -> F64 {
-  ((other.y - @y).atan2(other.x - @x) * 360.0 / full_turn).round()
+  (other.y - @y).atan2(other.x - @x).to_degrees().round()
+}
+
+// The point that's this far away, at `degrees` clockwise from the east.
+pub fn Point.ahead(self, degrees: F64, distance: F64) -> Point {
+  @plus(distance * degrees.to_radians().cos(), distance * degrees.to_radians().sin())
 }
 
 // The point as it's written in a path.

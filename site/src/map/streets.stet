@@ -84,13 +84,9 @@ fn sharp_corners(town: Town) -> List<SharpCorner> {
 
 fn corner_signs(town: Town, zoom: F64 = 1.0) -> List<Sign> {
   kg = bicycle.corner_limit(:sharp) else return []
-  round_signs = slope_signs(town).values().map(sign => {
-    angle = sign.degrees * layout.full_turn / 360.0
-    RoundSign {
-      number: sign.at,
-      arrow: sign.at.plus(16.0 * zoom * angle.cos(), 16.0 * zoom * angle.sin()),
-    }
-  })
+  round_signs = slope_signs(town)
+    .values()
+    .map(sign => RoundSign { number: sign.at, arrow: sign.at.ahead(sign.degrees, 16.0 * zoom) })
 
   signposts.place(sharp_corners(town), round_signs, zoom).map(at => Sign { at, kg })
 }

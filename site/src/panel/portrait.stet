@@ -64,7 +64,7 @@ view Bicycle(angle: F64) {
   (front_hub, back_hub) = (front.plus(48.0, 30.0), back.plus(-24.0, 30.0))
 
   for i, hub in [front_hub, back_hub] key i {
-    <g transform="{hub.translation()} rotate({angle * 360.0 / layout.full_turn})">
+    <g transform="{hub.translation()} rotate({angle.to_degrees()})">
       <path class="spokes" d="M -23 0 h 46 M 0 -23 v 46 M -16 -16 l 32 32 M -16 16 l 32 -32"/>
       <circle class="tire" r="23"/>
     </g>
