@@ -7,6 +7,7 @@ import ./guides
 import ./labels
 import ./layout { Point }
 import ./scenery { Scenery }
+import ./signposts
 import ./streets
 import ./terrain
 import ./traffic
@@ -76,7 +77,7 @@ pub view ValleyMap() {
     <Scenery town={editor.draft} on.press_building={@pressed = :building(value)}/>
     <labels.TroubleMark/>
     <labels.Names town={editor.draft}/>
-    <streets.Signs town={editor.draft} on.press_sign={@pressed = :sign(value)}/>
+    <signposts.Signs town={editor.draft} on.press_sign={@pressed = :sign(value)}/>
   </svg>
 
   // The bicycle has a layer of its own, so that the valley isn't painted again for each frame.

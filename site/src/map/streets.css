@@ -9,8 +9,3 @@
 .planks { stroke: #b9874e; stroke-width: 15; stroke-dasharray: 1.3 5.5; stroke-linecap: butt; }
 .reflection { stroke: #1e5c7840; stroke-width: 22; }
 .steep { stroke: #f2a58c; stroke-width: 13; stroke-dasharray: 7 10; stroke-dashoffset: -1.5; stroke-linecap: butt; }
-
-.sign text { font-size: 11.5px; font-weight: 700; text-anchor: middle; fill: var(--ink); }
-.slope path { fill: #d23f31; }
-.slope circle { fill: white; stroke: #d23f31; stroke-width: 3.2; }
-.corner path { fill: #ffd24d; stroke: var(--ink); stroke-width: 1.3; stroke-linejoin: round; }
