@@ -1,5 +1,5 @@
 import test_tabs { BrowserTab, css }
-import ./player { build, click_all, drag, finish_first_town, open_game, open_town, text_of }
+import ./player { build, click_all, drag, finish_first_town, open_game, open_oldest_save, text_of }
 import ./rules/family { Year }
 import ./rules/sketch { fine_town, town_along }
 
@@ -35,7 +35,7 @@ test "stars add up over the years, and Undo takes a year back" {
 }
 
 test "the last year ends with the album, and starting again asks first" {
-  tab = open_town(town_along(8, fine_town(8).0))
+  tab = open_oldest_save(fine_town(8))
   tab.click("Finish the album")
   expect tab.is_visible("Eight years on one bicycle") and text_of(tab, ".result") == "8:18:06 ★★★"
   tab.click("Start a new town")
@@ -47,30 +47,19 @@ test "the last year ends with the album, and starting again asks first" {
 }
 
 test "each year's stars go by its own targets, and rebuilding leaves the album alone" {
-  tab = open_town(town_along(8, fine_town(8).0), times: [781, 840, 781, 900, 1260, 1501, 1140])
+  tab = open_oldest_save(fine_town(8), times: [781, 840, 781, 900, 1260, 1501, 1140])
   drag(tab, [(3, 6), (4, 6)])
   tab.click("Album")
   expect tab.texts(css(".result .stars")) == ["★☆☆", "★★★", "★★☆", "★★★", "★★☆", "★☆☆", "★★★"]
   expect text_of(tab, "#star-count") == "★ 15" and tab.is_visible("The family album")
 }
 
-// Finishes the last year in 8:18:06, and then moves the Observatory to where it takes 8:20:14.
-fn try_a_slower_site() -> BrowserTab {
-  tab = open_town(town_along(8, fine_town(8).0))
-  tab.click("Finish the album")
-  expect text_of(tab, ".result") == "8:18:06 ★★★"
-  tab.click("Back to town")
-  drag(tab, [(10, 1), (11, 0)])
-  tab.click("Move Observatory")
-  player.click_tile(tab, 11, 0)
+test "finishing the last year again with a slower trip opens the album, and keeps its time" {
+  tab = player.open_and_finish_last_year()
+  player.try_a_slower_site(tab)
   expect text_of(tab, "#verdict h3") == "Everyone is there by 8:20:14"
   expect text_of(tab, "#verdict .stars") == "★★☆"
   expect text_of(tab, "#verdict #best") == "Your best is 8:18:06."
-  tab
-}
-
-test "finishing the last year again with a slower trip opens the album, and keeps its time" {
-  tab = try_a_slower_site()
   tab.click("Finish the album")
   expect text_of(tab, ".result") == "8:18:06 ★★★"
   tab.reload()
@@ -79,31 +68,33 @@ test "finishing the last year again with a slower trip opens the album, and keep
 }
 
 test "a slower finish isn't a step for Undo" {
-  tab = try_a_slower_site()
-  for step in ["Finish the album", "Back to town", "Undo", "Album"] { tab.click(step) }
+  tab = player.open_and_finish_last_year()
+  player.try_a_slower_site(tab)
+  expect text_of(tab, "#verdict #best") == "Your best is 8:18:06."
+  click_all(tab, ["Finish the album", "Back to town", "Undo", "Album"])
   expect tab.attribute(css("#map [data-place=observatory]"), "transform")
     == "translate(871.0 114.0)"
   expect text_of(tab, ".result") == "8:18:06 ★★★" and text_of(tab, "#best") == ""
 }
 
 test "nor is one that only equals the album's time" {
-  tab = open_town(town_along(8, fine_town(8).0), times: [1086; 8])
+  tab = open_oldest_save(fine_town(8), times: [1086; 8])
 
   // The first finish gives this year a town, which an older save lacks.
-  for step in ["Finish the album", "Back to town"] { tab.click(step) }
+  click_all(tab, ["Finish the album", "Back to town"])
   expect not tab.is_disabled("Undo")
   tab.reload()
-  for step in ["Finish the album", "Back to town"] { tab.click(step) }
+  click_all(tab, ["Finish the album", "Back to town"])
   expect tab.is_disabled("Undo")
 }
 
 test "a quicker finish replaces the album's time, and Undo brings that back" {
-  tab = open_town(town_along(8, fine_town(8).0), times: [600, 600, 600, 600, 600, 600, 600, 1214])
+  tab = open_oldest_save(fine_town(8), times: [600, 600, 600, 600, 600, 600, 600, 1214])
   earlier = List<Text>.filled(7, "8:10:00 ★★★")
   expect text_of(tab, "#best") == ""
   tab.click("Finish the album")
   expect tab.texts(css(".result")) == earlier + ["8:18:06 ★★★"]
-  for step in ["Back to town", "Undo", "Album"] { tab.click(step) }
+  click_all(tab, ["Back to town", "Undo", "Album"])
   expect tab.texts(css(".result")) == earlier + ["8:20:14 ★★☆"]
 }
 
@@ -115,7 +106,7 @@ test "the verdict gives this year's best time only while the trip is slower" {
     (2, [600], ""),
   )
 
-  tab = open_town(town_along(year, fine_town(year).0), times: times)
+  tab = open_oldest_save(fine_town(year), times: times)
   expect tab.count(css("#verdict.works")) == 1 and text_of(tab, "#best") == best
 }
 
@@ -125,7 +116,7 @@ test "each picture has a map of its own year's town" {
   drag(tab, [(3, 6), (4, 6)])
   tab.click("Album")
   for year in 1..=8 {
-    town = town_along(year, fine_town(year).0)
+    town = fine_town(year)
     map = "figure:nth-child({year}) .miniature"
     expect tab.count(css("{map} .surface")) == town.roads.size
     expect tab.count(css("{map} [data-place]")) == town.sites.size
@@ -138,7 +129,7 @@ test "each picture has a map of its own year's town" {
 }
 
 test "a picture with fewer than three stars gives the next target, and an older one has no map" {
-  tab = open_town(town_along(4, ""), times: [659, 840, 1081])
+  tab = open_oldest_save(town_along(4, ""), times: [659, 840, 1081])
   tab.click("Album")
   expect tab.texts(css(".target")) == ["8:10:00 for another star", "8:18:00 for another star"]
   expect tab.count(css("figure:nth-child(2) .target")) == 0
@@ -184,7 +175,7 @@ test "on a phone, the year that's put in the album is in view, and so is the way
 test "so is the last year when the album is finished, with the closing words if they fit" {
   set_time_limit(120s)
   (width, height) = each((390, 844), (1366, 680))
-  tab = open_town(town_along(8, fine_town(8).0), times: [600; 7])
+  tab = open_oldest_save(fine_town(8), times: [600; 7])
   tab.resize(width, height)
   tab.click("Finish the album")
   expect_in_view(tab, 8, height)

@@ -92,8 +92,7 @@ test "in any window, the map is at least 340 pixels wide, even under a warning" 
   set_time_limit(120s)
   tab = player.open_on_touch_screen(1440, 900)
   if each(false, true) {
-    tab.store(:local, "seven-on-one-bicycle", "scribble")
-    tab.reload()
+    player.reload_with_save(tab, "scribble")
     expect tab.count(css("header .alert")) == 1
   }
 
@@ -102,7 +101,7 @@ test "in any window, the map is at least 340 pixels wide, even under a warning" 
 
 test "in any window, the map keeps its size whatever the line under the tools says" {
   set_time_limit(480s)
-  tab = player.open_town(sketch.town_along(8, "e e"))
+  tab = player.open_oldest_save(sketch.town_along(8, "e e"))
   at_first = map_widths(tab)
   for label in ["Remove", "Build Music School", "Bridge"] {
     tab.click(label)

@@ -1,9 +1,7 @@
-import json
 import test_tabs { BrowserTab, css }
 import ./player { build, click_all, click_tile, drag, glance, move, open_game, stands_at, text_of }
 import ./rules/family { Year }
-import ./rules/sketch { fine_town, town_along }
-import ./rules/story { Progress }
+import ./rules/sketch { fine_town }
 
 with test_tabs
 
@@ -62,22 +60,9 @@ test "a copy replaces the present town, and is one step for Undo however often i
   expect glance(tab) == ("", "15 coins", 11)
 }
 
-// Four years are finished with three stars, and the fifth's three-star town is on the map.
-fn open_fifth_year() -> BrowserTab {
-  var progress = Progress()
-  for year in 1..=5 {
-    progress.rebuild(town_along(year, fine_town(year).0))
-    if year < 5 { progress.finish_year() }
-  }
-
-  tab = open_game()
-  tab.store(:local, "seven-on-one-bicycle", json.encode(progress))
-  tab
-}
-
 test "a copy on a visit is ridden in the visited year, and leaves the album and the present alone" {
   set_time_limit(120s)
-  tab = open_fifth_year()
+  tab = player.open_after_fine_years(4, present: fine_town(5))
   go_back(tab, 3)
   use_town(tab, 4)
   expect glance(tab) == ("Visiting year 3", "13 coins", 14)
@@ -97,7 +82,7 @@ test "a copy on a visit is ridden in the visited year, and leaves the album and 
 
 test "a copy survives a reload, and other tabs follow it" {
   set_time_limit(120s)
-  tab = open_fifth_year()
+  tab = player.open_after_fine_years(4, present: fine_town(5))
   go_back(tab, 2)
   use_town(tab, 3)
   expect glance(tab) == ("Visiting year 2", "10 coins", 12)
@@ -118,7 +103,7 @@ test "a copy survives a reload, and other tabs follow it" {
 
 test "a copy can fill a year that an older save has no town for, once it's put in the album" {
   set_time_limit(120s)
-  tab = player.open_town(town_along(4, fine_town(4).0), times: [659, 1200, 1200])
+  tab = player.open_oldest_save(fine_town(4), times: [659, 1200, 1200])
   click_all(tab, ["On to year 5", "Album"])
   expect text_of(tab, "#star-count") == "★ 7" and years_to_use(tab) == [4]
   tab.click("Go back to year 3")
@@ -156,10 +141,8 @@ test "a town that costs more than the year has can't be used, and its picture sa
 
 test "a double click makes one copy, and puts down the building in hand" {
   set_time_limit(120s)
-  tab = player.open_town(town_along(8, fine_town(8).0))
-  click_all(tab, ["Finish the album", "Back to town"])
-  drag(tab, [(10, 1), (11, 0)])
-  move(tab, "Observatory", 11, 0)
+  tab = player.open_and_finish_last_year()
+  player.try_a_slower_site(tab)
   tab.click("Move Bakery")
   expect tab.count(css(".site")) > 0
   tab.click("Album")
@@ -189,7 +172,7 @@ test "a copy that changes nothing puts down a half-drawn road, and starts no oth
 
 test "the second half of a double click doesn't press the verdict's button, which lay beneath" {
   set_time_limit(120s)
-  tab = open_fifth_year()
+  tab = player.open_after_fine_years(4, present: fine_town(5))
   tab.resize(1440, 720)
   beneath = tab.bounding_box("On to year 6")
   tab.click("Album")

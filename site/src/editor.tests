@@ -52,7 +52,7 @@ test "water needs a bridge" {
 }
 
 test "clicking a steep bridge's sign with the ramp says why that won't help" {
-  tab = player.open_town(sketch.town_along(1, "ne ne ne ne ne e"))
+  tab = player.open_oldest_save(sketch.town_along(1, "ne ne ne ne ne e"))
   tab.click("Ramp")
   click_point(tab, layout.midpoint(at(6, 1), at(5, 1)))
   expect text_of(tab, "#hint") == "A bridge can't be a ramp. Cross where the bank is lower."
@@ -80,7 +80,7 @@ test "clicking a steep street's sign makes it a ramp, and removing that refunds 
 }
 
 test "the sign on a cliff can be clicked, though it's far from any tile's center" {
-  tab = player.open_town(sketch.town_along(1, "ne ne ne nw nw"))
+  tab = player.open_oldest_save(sketch.town_along(1, "ne ne ne nw nw"))
   tab.click("Ramp")
   click_point(tab, layout.midpoint(at(4, 2), at(3, 1)))
   expect text_of(tab, ".sign.slope") == "230"
@@ -154,7 +154,7 @@ fn tool_in_hand(tab: BrowserTab) -> Text {
 
 test "finishing a year or starting again picks Street, and other changes of town keep the tool" {
   set_time_limit(120s)
-  tab = player.open_town(sketch.town_along(1, sketch.fine_town(1).0))
+  tab = player.open_oldest_save(sketch.fine_town(1))
   player.click_all(tab, ["Remove", "On to year 2"])
   expect tool_in_hand(tab) == "Street"
 

@@ -1,6 +1,6 @@
 import json
 import test_tabs { BrowserTab, css }
-import ./player { drag, open_game, open_town, text_of }
+import ./player { drag, open_game, open_oldest_save, text_of }
 import ./rules/sketch { fine_town, town_along }
 
 with test_tabs
@@ -16,7 +16,7 @@ test "a whole drag is undone at once, and one that built nothing isn't a step" {
 }
 
 test "a building in hand is put down when the year changes" {
-  tab = open_town(town_along(1, fine_town(1).0))
+  tab = open_oldest_save(fine_town(1))
   tab.click("Move Bakery")
   tab.click("On to year 2")
   expect tab.count(css(".site")) == 0
@@ -29,10 +29,10 @@ test "a building in hand is put down when the year changes" {
 }
 
 test "so is one that another tab's new town has no use for" {
-  one = open_town(town_along(8, fine_town(8).0))
+  one = open_oldest_save(fine_town(8))
   one.click("Move Observatory")
   other = open_game()
-  for step in ["Album", "Start a new town", "Start again"] { other.click(step) }
+  player.click_all(other, ["Album", "Start a new town", "Start again"])
   player.click_tile(one, 11, 0)
   expect one.count(css("#map [data-place]")) == 2
 }
@@ -54,11 +54,10 @@ test "two tabs build one town, even in the middle of a drag, and can't undo each
 }
 
 test "a saved town that breaks the rules gives way to a new game" {
-  tab = open_town(town_along(2, "e e e e e"))
+  tab = open_oldest_save(town_along(2, "e e e e e"))
   expect tab.count(css(".surface.bridge")) == 2
-  text = tab.stored(:local, "seven-on-one-bicycle") else panic("nothing is saved")
-  tab.store(:local, "seven-on-one-bicycle", text.replace("bridge", "ramp"))
-  tab.reload()
+  text = tab.stored(:local, player.save_key) else panic("nothing is saved")
+  player.reload_with_save(tab, text.replace("bridge", "ramp"))
   expect tab.count(css(".surface")) == 4
 }
 
@@ -76,8 +75,7 @@ const first_version = """
 
 test "a game that the first version saved opens as it was left" {
   tab = open_game()
-  tab.store(:local, "seven-on-one-bicycle", first_version)
-  tab.reload()
+  player.reload_with_save(tab, first_version)
   expect text_of(tab, "#verdict h3") == "Everyone is there by 8:12:35"
   expect (text_of(tab, "#coins"), text_of(tab, "#star-count")) == ("9 coins", "★ 2")
 }
@@ -90,8 +88,7 @@ test "a saved town that overspends, crowds its buildings or misplaces one isn't 
   )
 
   tab = open_game()
-  tab.store(:local, "seven-on-one-bicycle", first_version.replace(good, bad))
-  tab.reload()
+  player.reload_with_save(tab, first_version.replace(good, bad))
   expect (text_of(tab, "#coins"), text_of(tab, "#star-count")) == ("12 coins", "★ 0")
 }
 
@@ -100,12 +97,11 @@ const apology = "Your saved town couldn't be opened, so this is a new one."
 test "a player whose save is damaged is told, until they build, and its text is kept" {
   damaged = first_version.first_bytes(100)
   tab = open_game()
-  tab.store(:local, "seven-on-one-bicycle", damaged)
-  tab.reload()
+  player.reload_with_save(tab, damaged)
   expect text_of(tab, ".alert") == apology
   drag(tab, [(3, 6), (4, 6)])
   expect tab.count(css(".alert")) == 0
-  expect tab.stored(:local, "seven-on-one-bicycle.unread") == damaged
+  expect tab.stored(:local, "{player.save_key}.unread") == damaged
 }
 
 test "whatever is saved, the player gets their town or is told that they haven't" {
@@ -127,8 +123,7 @@ test "whatever is saved, the player gets their town or is told that they haven't
   }
 
   for text in texts {
-    tab.store(:local, "seven-on-one-bicycle", text)
-    tab.reload()
+    player.reload_with_save(tab, text)
     is_theirs = text_of(tab, "#verdict h3") == "Everyone is there by 8:12:35"
     expect text_of(tab, ".alert") == if is_theirs { "" } else { apology }
   }
@@ -137,8 +132,7 @@ test "whatever is saved, the player gets their town or is told that they haven't
 // Adds a field to the first version's save.
 fn open_save_with(field: Str) -> BrowserTab {
   tab = open_game()
-  tab.store(:local, "seven-on-one-bicycle", first_version.replace(`"times"`, field + `,"times"`))
-  tab.reload()
+  player.reload_with_save(tab, first_version.replace(`"times"`, field + `,"times"`))
   tab
 }
 
@@ -148,7 +142,7 @@ const saved_towns: List<(Text, Bool)> = [
   (`{"year":1,"roads":[[{"first":67,"second":81},"bridge"]]}`, false),
   (`{"year":1,"sites":[["nursery",68]]}`, false),
   (`{"year":1,"sites":[["windmill",71]]}`, false),
-  (json.encode(town_along(2, fine_town(2).0)).replace(`"year":2`, `"year":1`), false),
+  (json.encode(fine_town(2)).replace(`"year":2`, `"year":1`), false),
   (`{"year":2}`, false),
 ]
 
@@ -187,8 +181,7 @@ const saved_on_a_visit = """
 
 test "a game that was saved on a visit opens as it was left, and its album's town can be used" {
   tab = open_game()
-  tab.store(:local, "seven-on-one-bicycle", saved_on_a_visit)
-  tab.reload()
+  player.reload_with_save(tab, saved_on_a_visit)
   expect player.glance(tab) == ("Visiting year 1", "14 coins", 2)
   player.click_all(tab, ["Return to the present", "Album"])
   expect player.glance(tab) == ("", "27 coins", 1) and player.pictures(tab) == ("8:10:59 ★★☆", 7)

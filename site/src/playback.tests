@@ -1,6 +1,6 @@
 import test_tabs { css, wait }
-import ./player { drag, finish_first_town, open_game, open_town, text_of }
-import ./rules/sketch { fine_town, town_along }
+import ./player { drag, finish_first_town, open_game, open_oldest_save, text_of }
+import ./rules/sketch { fine_town }
 
 with test_tabs
 
@@ -21,7 +21,7 @@ test "the load lightens at each stop, and more slopes and corners open up" {
 }
 
 test "in the last year, the loads, limits and stops are that year's" {
-  tab = open_town(town_along(8, fine_town(8).0))
+  tab = open_oldest_save(fine_town(8))
   expect text_of(tab, ".load b") == "230 | 190 | 170 | 110 | 90"
   expect text_of(tab, "#stops strong")
     == "Bakery | Windmill | Music School | Observatory | Goat Farm | Circus | Boatyard"

@@ -4,7 +4,7 @@ import test_tabs { BrowserTab, css, open_blank_tab, open_tab }
 import ./map/layout { Point }
 import ./rules/family { Year }
 import ./rules/places { Place }
-import ./rules/sketch { at, fine_town, town_along }
+import ./rules/sketch { at, fine_town }
 import ./rules/story { Progress }
 import ./rules/town { Town }
 
@@ -22,29 +22,55 @@ pub fn open_on_touch_screen(width: Int, height: Int) -> BrowserTab {
   tab
 }
 
-// A game as it was saved before the album kept towns.
-data OlderSave is Json { town: Town, times: Map<Int, u32> = Map() }
+// The page has to go on using this key, or no earlier game would open.
+pub const save_key = "seven-on-one-bicycle"
 
-// `times` are the album's, from the first year on.
-pub fn open_town(town: Town, times: [u32] = []) -> BrowserTab {
-  var progress = OlderSave { town }
-  for index, seconds in times { progress.times[index + 1] = seconds }
+// The page hears this as it would another tab's save.
+fn open_save(text: Str) -> BrowserTab {
   tab = open_game()
-  tab.store(:local, "seven-on-one-bicycle", json.encode(progress))
+  tab.store(:local, save_key, text)
   tab
 }
 
-// A game whose first `years` years were each finished with three stars.
-pub fn open_after_fine_years(years: Year) -> BrowserTab {
+pub fn reload_with_save(tab: BrowserTab, text: Str) {
+  tab.store(:local, save_key, text)
+  tab.reload()
+}
+
+// A game as it was saved before the album kept towns.
+data OldestSave is Json { town: Town, times: Map<Int, u32> = Map() }
+
+// `times` are the album's, from the first year on, and none of those years has a town.
+pub fn open_oldest_save(town: Town, times: [u32] = []) -> BrowserTab {
+  var progress = OldestSave { town }
+  for index, seconds in times { progress.times[index + 1] = seconds }
+  open_save(json.encode(progress))
+}
+
+// A game whose first `years` years were each finished with three stars. The last of those towns is
+// on the map, unless there's a `present` one.
+pub fn open_after_fine_years(years: Year, present: Town? = none) -> BrowserTab {
   var progress = Progress()
   for year in 1..=years {
-    progress.rebuild(town_along(year, fine_town(year).0))
+    progress.rebuild(fine_town(year))
     progress.finish_year()
   }
 
-  tab = open_game()
-  tab.store(:local, "seven-on-one-bicycle", json.encode(progress))
+  if present is some(town) { progress.rebuild(town) }
+  open_save(json.encode(progress))
+}
+
+// Finishes the last year in 8:18:06, and closes the album.
+pub fn open_and_finish_last_year() -> BrowserTab {
+  tab = open_oldest_save(fine_town(8))
+  click_all(tab, ["Finish the album", "Back to town"])
   tab
+}
+
+// Moves the Observatory of the last year's three-star town to where the trip takes 8:20:14.
+pub fn try_a_slower_site(tab: BrowserTab) {
+  drag(tab, [(10, 1), (11, 0)])
+  move(tab, "Observatory", 11, 0)
 }
 
 pub fn text_of(tab: BrowserTab, selector: Str) -> Text { tab.texts(css(selector)).join(" | ") }

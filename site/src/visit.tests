@@ -1,9 +1,9 @@
 import test_tabs { BrowserTab, css }
 import ./player {
-  build, click_all, click_tile, drag, finish_first_town, glance, move, open_game, open_town,
+  build, click_all, click_tile, drag, finish_first_town, glance, move, open_game, open_oldest_save,
   pictures, stands_at, text_of,
 }
-import ./rules/sketch { fine_town, town_along }
+import ./rules/sketch { fine_town }
 
 with test_tabs
 
@@ -127,8 +127,7 @@ const older_save = """
 test "an older save's year is visited from the lane, and gets a map once its time is equaled" {
   set_time_limit(120s)
   tab = open_game()
-  tab.store(:local, "seven-on-one-bicycle", older_save)
-  tab.reload()
+  player.reload_with_save(tab, older_save)
   tab.click("Album")
   expect glance(tab) == ("", "21 coins", 7) and text_of(tab, "#star-count") == "★ 2"
   expect text_of(tab, ".result") == "8:10:59 ★★☆" and tab.count(css(".miniature")) == 0
@@ -149,23 +148,16 @@ test "an older save's year is visited from the lane, and gets a map once its tim
 }
 
 test "the lane of a later year has that year's riders and coins" {
-  tab = open_town(town_along(5, fine_town(5).0), times: [659, 840, 781, 900])
+  tab = open_oldest_save(fine_town(5), times: [659, 840, 781, 900])
   click_all(tab, ["Album", "Go back to year 4"])
   expect glance(tab) == ("Visiting year 4", "34 coins", 4)
   expect text_of(tab, "#load") == "301 kg 7 aboard"
 }
 
-fn finish_last_year() -> BrowserTab {
-  tab = open_town(town_along(8, fine_town(8).0))
-  click_all(tab, ["Finish the album", "Back to town"])
-  tab
-}
-
 test "the last year can be visited, apart from the present that's in the same year" {
   set_time_limit(120s)
-  tab = finish_last_year()
-  drag(tab, [(10, 1), (11, 0)])
-  move(tab, "Observatory", 11, 0)
+  tab = player.open_and_finish_last_year()
+  player.try_a_slower_site(tab)
   tab.click("Move Bakery")
   expect tab.count(css(".site")) > 0
   click_all(tab, ["Album", "Go back to year 8"])
@@ -180,7 +172,7 @@ test "the last year can be visited, apart from the present that's in the same ye
 
 test "going back to the year that's being visited puts down a road, and alone is no step" {
   set_time_limit(120s)
-  tab = finish_last_year()
+  tab = player.open_and_finish_last_year()
   click_all(tab, ["Album", "Go back to year 8"])
   click_tile(tab, 3, 6)
   expect tab.count(css(".anchor")) == 1
@@ -192,7 +184,7 @@ test "going back to the year that's being visited puts down a road, and alone is
 
 test "a drag that began on a visit builds nothing in the present, if another tab returns" {
   set_time_limit(120s)
-  one = finish_last_year()
+  one = player.open_and_finish_last_year()
   click_all(one, ["Album", "Go back to year 8"])
   other = open_game()
   player.begin_drag(one, [(3, 6), (4, 6)])
@@ -220,7 +212,7 @@ test "the second half of a double click on Go back isn't a click on the map" {
 test "on a phone the way back stays in view, and clear of the map" {
   set_time_limit(120s)
   (width, height) = each((360, 740), (568, 320))
-  tab = finish_last_year()
+  tab = player.open_and_finish_last_year()
   tab.resize(width, height)
   click_all(tab, ["Album", "Go back to year 8", "Move Boatyard"])
   (banner, map) = (tab.bounding_box(css("#visit")), tab.bounding_box(css("#map")))

@@ -81,7 +81,7 @@ test "a click on any part of any building removes it, and no road" {
     else panic("every building has a site")
 
   town = ringed_town(place, site)
-  tab = player.open_town(town)
+  tab = player.open_oldest_save(town)
 
   // In a large window, even a thin line is wider than a pixel.
   tab.resize(2560, 1500)

@@ -1,7 +1,7 @@
 // A double click that begins off the map never builds or removes on it.
 import test_tabs { BrowserTab, css, wait }
 import ../player { click_all, glance, text_of }
-import ../rules/sketch { at, fine_town, town_along }
+import ../rules/sketch { at, fine_town }
 import ./layout { Point }
 
 with test_tabs
@@ -40,7 +40,7 @@ fn let_go(tab: BrowserTab, is_finger: Bool) {
 
 test "a double click that closes How to play spares the Bakery, and Start again begins no road" {
   set_time_limit(120s)
-  tab = player.open_town(town_along(8, fine_town(8).0))
+  tab = player.open_oldest_save(fine_town(8))
   tab.click("Remove")
   player.point_at(tab, layout.center(at(2, 4)).plus(0.0, -20.0))
   tab.press("?")
@@ -151,7 +151,7 @@ test "a quick click elsewhere counts, and so do both halves of a double click on
 test "a quick click 20 pixels from the one that closed How to play counts, and one at 12 doesn't" {
   set_time_limit(120s)
   (pixels, is_taken) = each((20.0, true), (12.0, false))
-  tab = player.open_town(town_along(8, fine_town(8).0))
+  tab = player.open_oldest_save(fine_town(8))
   click_all(tab, ["Remove", "How to play"])
   (map, bakery) = (tab.bounding_box(css("#map")), layout.center(at(2, 4)).plus(0.0, -12.0))
   scale = map.width / layout.width

@@ -10,7 +10,7 @@ with test_tabs
 
 // It has five buildings, eleven pieces of road and 9 coins.
 fn open_second_year(tool: Str = "Remove") -> BrowserTab {
-  tab = player.open_town(town_along(2, fine_town(2).0))
+  tab = player.open_oldest_save(fine_town(2))
   tab.click(tool)
   tab
 }
@@ -95,9 +95,9 @@ test "a building's shadow and its name aren't part of it" {
 }
 
 test "the red ring on a building that can't be reached doesn't take the click" {
-  var town = town_along(3, fine_town(3).0 + " e")
+  var town = town_along(3, sketch.fine_directions(3) + " e")
   town.dig_up(Link(at(7, 3), at(8, 3)))
-  tab = player.open_town(town)
+  tab = player.open_oldest_save(town)
   expect tab.attribute(css("#trouble"), "transform") == layout.center(at(8, 3)).translation()
   tab.click("Remove")
   click_point(tab, layout.center(at(8, 3)).plus(24.0, -9.0))
@@ -108,7 +108,7 @@ test "a round sign in front of a building takes the click, as large as it's draw
   var town = Town(year: 2)
   town.build(:high_school, at(8, 2))
   sketch.lay(edit town, :street, [(7, 1), (8, 2), (8, 1)])
-  tab = player.open_town(town)
+  tab = player.open_oldest_save(town)
   tab.click("Remove")
 
   // The round sign is at (19.5, -37.5).
@@ -133,7 +133,7 @@ test "a yellow sign in front of a building lets the click through" {
   var town = Town(year: 2)
   town.build(:high_school, at(9, 6))
   sketch.lay(edit town, :street, [(8, 5), (9, 6), (9, 5)])
-  tab = player.open_town(town)
+  tab = player.open_oldest_save(town)
   expect tab.attribute(css(".sign.corner"), "transform") == "translate(754.0 446.0) scale(1)"
   tab.click("Remove")
   click_point(tab, Point { x: 748.0, y: 444.0 })
@@ -203,7 +203,7 @@ test "a click on any part of any kind of road takes that piece alone, but for a 
     (Road.bridge, at(9, 6), at(8, 7), 11.0),
   )
 
-  tab = player.open_town(town)
+  tab = player.open_oldest_save(town)
   tab.resize(2560, 1500)
   tab.click("Remove")
   (buildings, pieces, _) = stock(tab)

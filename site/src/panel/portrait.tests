@@ -1,5 +1,5 @@
 import test_tabs { css }
-import ../player { finish_first_town, open_game, open_town, text_of }
+import ../player { finish_first_town, open_game, open_oldest_save, text_of }
 import ../rules/town { Town }
 
 with test_tabs
@@ -14,7 +14,7 @@ test "the portrait has just those who are aboard, and tilts with the road" {
 }
 
 test "the children pedal once they're twelve" {
-  tab = open_town(Town(year: 5))
+  tab = open_oldest_save(Town(year: 5))
   pedalers = Rider.all.filter(rider => tab.count(css(".rider-{rider.name} .pedaling")) == 2)
   expect pedalers == [:mama, :theo, :bea, :papa]
 }

@@ -50,7 +50,7 @@ test "a hill that's too steep is explained, and ringed on the map" {
 
 test "a hill that has a ramp already isn't said to need one" {
   dead_ends = "w w bakery home se se nursery home"
-  tab = player.open_town(
+  tab = player.open_oldest_save(
     sketch.town_along(1, "{dead_ends} ne ne ne nw nw^ windmill e e village_school")
   )
   expect text_of(tab, "#verdict p")
@@ -59,7 +59,7 @@ test "a hill that has a ramp already isn't said to need one" {
 }
 
 test "a corner that's too sharp is explained, and ringed on the map" {
-  tab = player.open_town(
+  tab = player.open_oldest_save(
     sketch.town_along(1, "e nw nw nursery nw w bakery e ne village_school ne nw windmill")
   )
   expect text_of(tab, "#verdict p")
@@ -69,14 +69,14 @@ test "a corner that's too sharp is explained, and ringed on the map" {
 }
 
 test "a stop that isn't built is for whoever needs it this year" {
-  var town = sketch.town_along(7, sketch.fine_town(7).0)
+  var town = sketch.fine_town(7)
   town.demolish(:high_school)
-  expect text_of(player.open_town(town), "#verdict p")
+  expect text_of(player.open_oldest_save(town), "#verdict p")
     == "It isn't built yet. Find a site for Otto, across the river."
 }
 
 test "a three-star town is told so" {
-  tab = player.open_town(sketch.town_along(1, sketch.fine_town(1).0))
+  tab = player.open_oldest_save(sketch.fine_town(1))
   expect text_of(tab, "#verdict .stars") == "★★★"
   expect text_of(tab, "#verdict p") == "A perfect morning, with time to spare."
 }
@@ -102,7 +102,7 @@ test "only the glowing tiles take a building, and a miss leaves it in hand" {
 test "an outgrown school fades, and the hint says when it's in the way" {
   var town = Town(year: 8)
   town.build(:village_school, sketch.at(8, 8))
-  tab = player.open_town(town)
+  tab = player.open_oldest_save(town)
   expect tab.attribute(css("[data-place=village_school]"), "opacity") == "0.55"
   tab.click("Build Circus")
   expect tab.has_text(css("#hint"), "There's no room on the island.")
@@ -114,7 +114,7 @@ test "an outgrown school fades, and the hint says when it's in the way" {
 
 test "a family that's stranded is told who is stuck, and where" {
   spokes = "w w bakery home se se nursery home e e e e e high_school"
-  tab = player.open_town(
+  tab = player.open_oldest_save(
     sketch.town_along(2, "{spokes} home ne nw nw ne village_school nw^ w windmill")
   )
   expect text_of(tab, "#verdict p")
@@ -128,7 +128,7 @@ fn new_town_with_a_trip(year: Year) -> (Town, Int) {
   for seed in 0..100 {
     town = sketch.drawn_town(year, u32(seed))
     seconds = model.quickest(town) else continue
-    if seconds != sketch.fine_town(year).1 { return (town, seconds) }
+    if seconds != sketch.fine_seconds(year) { return (town, seconds) }
   }
 
   panic("some drawn town has a trip")
@@ -138,7 +138,7 @@ test "a town that's drawn on the page shows the model's time, and the album keep
   set_time_limit(120s)
   year: Year = each(2, 8)
   (town, seconds) = new_town_with_a_trip(year)
-  tab = player.open_town(Town(year: year))
+  tab = player.open_oldest_save(Town(year: year))
   for link, road in town.roads {
     tab.click(match road {
       :street => "Street"

@@ -36,7 +36,7 @@ test "whatever is done to a town, the obstacle that's named is a real one" (
   year: Year,
   edits: [(Tool, u8, Heading, Heading); 6],
 ) {
-  var town = town_along(year, fine_town(year).0)
+  var town = fine_town(year)
   paved = town.roads.keys().map(link => link.first)
   for (tool, choice, out, onward) in edits {
     from = paved[choice % paved.size]
@@ -63,8 +63,7 @@ fn expect_a_real_obstacle(town: Town) {
 
 test "the model agrees with the times of the three-star towns" {
   year: Year = each(1..=family.last_year)
-  (directions, seconds) = fine_town(year)
-  expect model.quickest(town_along(year, directions)) == seconds
+  expect model.quickest(fine_town(year)) == sketch.fine_seconds(year)
 }
 
 test "a drawn town's morning is the model's" (year: Year, seed: u32) {
@@ -82,7 +81,7 @@ test "so are the mornings of towns that end in every way" {
 
 test "so is the morning of a town that spends every coin on a tangle of streets" {
   year: Year = each(4..=family.last_year)
-  var town = town_along(year, fine_town(year).0)
+  var town = fine_town(year)
   for tile in valley.home - 26..hex.tile_count {
     for next in hex.neighbors(tile) { town = tools.apply(town, :road(:street), [tile, next]).town }
   }

@@ -63,7 +63,7 @@ pub fn town_along(year: Year, directions: Str) -> Town {
 
 // A three-star town for each year, with the seconds that its trip takes. They were found and timed
 // by a separate program, and model.tests times them again.
-pub table fine_town(year: Year) -> (Str, Int) {
+table fine_plan(year: Year) -> (Str, Int) {
   1 => ("ne nw nursery nw ne village_school nw^ w windmill sw se bakery", 535)
   2 => ("nw nw bakery e e nursery e^ ne village_school ne ne e high_school e^ e windmill", 755)
   3 => ("w nw bakery ne ne forest_school ne ne^ windmill e e village_school se se nursery e e high_school", 674)
@@ -74,10 +74,14 @@ pub table fine_town(year: Year) -> (Str, Int) {
   8 => ("nw nw bakery ne ne ne^ windmill e e e e e^ music_school e e^ observatory se se goat_farm sw sw sw sw sw circus ne ne boatyard", 1086)
 }
 
+pub fn fine_town(year: Year) -> Town { town_along(year, fine_directions(year)) }
+pub fn fine_directions(year: Year) -> Str { fine_plan(year).0 }
+pub fn fine_seconds(year: Year) -> Int { fine_plan(year).1 }
+
 // A town as a player might leave it. Some of a fine town's buildings are moved and given roads, and
 // shortcuts are laid and dug up.
 pub fn drawn_town(year: Year, seed: u32) -> Town {
-  var dice = random.new(seed), town = town_along(year, fine_town(year).0)
+  var dice = random.new(seed), town = fine_town(year)
   for _ in 0..1 + dice.below(6) {
     paved = town.roads.keys().flat_map(link => [link.first, link.second])
     from = paved[dice.below(paved.size)]

@@ -1,16 +1,16 @@
 import ./model
-import ./sketch { drawn_town, fine_town, town_along }
+import ./sketch { drawn_town, fine_directions, fine_seconds, fine_town, town_along }
 
 expect Chapter.all.size == last_year
 expect [600, 601, 780, 781].map(seconds => chapter(1).stars(seconds)) == [3, 2, 2, 1]
 
 test "every year can be finished with three stars, on that year's coins" {
   year: Year = each(1..=last_year)
-  (directions, seconds) = fine_town(year)
-  var progress = Progress { town: town_along(year, directions) }
+  seconds = fine_seconds(year)
+  var progress = Progress { town: fine_town(year) }
   progress.finish_year()
   expect progress.times[year] == seconds and chapter(year).stars(seconds) == 3
-  expect progress.towns.values() == [town_along(year, directions)]
+  expect progress.towns.values() == [fine_town(year)]
 }
 
 test "a year can't be finished without a trip" {
@@ -21,7 +21,7 @@ test "a year can't be finished without a trip" {
 
 test "when the last year is finished again, the quicker time counts" {
   (before, after) = each((600, 600), (1085, 1085), (1086, 1086), (1087, 1086), (2000, 1086))
-  var progress = Progress { town: town_along(last_year, fine_town(last_year).0) }
+  var progress = Progress { town: fine_town(last_year) }
   progress.times[7] = 999
   progress.times[8] = u32(before)
   progress.finish_year()
@@ -38,7 +38,7 @@ test "a quicker finish replaces the album's town, and an equal one only fills a 
     (1087, false, true),
   )
 
-  town = town_along(last_year, fine_town(last_year).0)
+  town = fine_town(last_year)
   var progress = Progress { town }
   progress.times[8] = u32(best)
   if has_town { progress.towns[8] = Town(year: 8) }
@@ -67,7 +67,7 @@ test "a visit to a year that has no town starts from the lane, on that year's co
 }
 
 test "a year that hasn't been finished can't be visited" {
-  var progress = Progress { town: town_along(1, fine_town(1).0) }
+  var progress = Progress { town: fine_town(1) }
   progress.finish_year()
   before = copy progress
   progress.go_back(each(2, 3, 8))
@@ -82,20 +82,20 @@ test "any year's town is copied whole to a year that can pay for it, and to no o
   var progress = Progress { town: town_along(8, "w w bakery") }
   progress.times[from] = 999
   progress.times[to] = 999
-  progress.towns[from] = town_along(from, fine_town(from).0)
+  progress.towns[from] = fine_town(from)
   progress.visit = town_along(to, "se se nursery")
   before = copy progress
   progress.use_town(from)
   if (from, to) is (2..=8, 1) | (6..=8, 2) | (7, 3) {
     expect progress == before
   } else {
-    expect progress == Progress { ..before, visit: town_along(to, fine_town(from).0) }
+    expect progress == Progress { ..before, visit: town_along(to, fine_directions(from)) }
     expect progress.on_map().coins() == Town(year: to).coins() - fine_costs[from - 1]
   }
 }
 
 test "a year that has no town in the album has nothing to copy" {
-  var progress = Progress { town: town_along(2, fine_town(2).0) }
+  var progress = Progress { town: fine_town(2) }
   progress.times[1] = 659
   before = copy progress
   progress.use_town(each(1, 2, 8))
@@ -136,12 +136,12 @@ fn PlainGame.use_town(edit self, year: Year) {
 // have no towns.
 test "any game agrees with a plain one" (present: Year, first_kept: Year, plays: [Play; 16]) {
   set_time_limit(120s)
-  var progress = Progress { town: town_along(present, fine_town(present).0) }
+  var progress = Progress { town: fine_town(present) }
   var plain = PlainGame { present: progress.town }
   for year in 1..present {
-    progress.times[year] = u32(fine_town(year).1)
-    if year >= first_kept { progress.towns[year] = town_along(year, fine_town(year).0) }
-    plain.album[year] = (fine_town(year).1, progress.towns.get(year))
+    progress.times[year] = u32(fine_seconds(year))
+    if year >= first_kept { progress.towns[year] = fine_town(year) }
+    plain.album[year] = (fine_seconds(year), progress.towns.get(year))
   }
 
   for play in plays {
