@@ -55,7 +55,9 @@ test "keys lay two bridges and remove them, with a cursor that starts at home" {
   tab = open_game()
   tab.focus(css("#map"))
   press_all(tab, "3 right right right space right right space")
-  expect tab.count(css(".surface.bridge")) == 2 and player.glance(tab) == ("", "6 coins", 6)
+  expect tab.count(css(".surface.bridge")) == 2
+    and player.glance(tab) == "6 coins, 6 pieces, 2 buildings"
   press_all(tab, "4 left space")
-  expect tab.count(css(".surface.bridge")) == 0 and player.glance(tab) == ("", "12 coins", 4)
+  expect tab.count(css(".surface.bridge")) == 0
+    and player.glance(tab) == "12 coins, 4 pieces, 2 buildings"
 }

@@ -1,5 +1,5 @@
 import test_tabs { BrowserTab, css }
-import ./player { click_point, click_tile, drag, hover, open_game, text_of }
+import ./player { click_point, click_tile, drag, glance, hover, open_game, text_of }
 import ./rules/sketch { at }
 
 with test_tabs
@@ -90,7 +90,7 @@ test "clicking a roof removes the building, and not the road behind it" {
   tab = open_game()
   tab.click("Remove")
   click_point(tab, layout.center(at(3, 4)).plus(-10.0, -30.0))
-  expect (tab.count(css(".surface")), tab.count(css("#map [data-place]"))) == (4, 1)
+  expect glance(tab) == "12 coins, 4 pieces, 1 building"
 }
 
 test "dragging along a road from its middle removes that road, and not the building at its end" {
@@ -101,14 +101,14 @@ test "dragging along a road from its middle removes that road, and not the build
   tab.pointer_down()
   player.point_at(tab, nursery)
   tab.pointer_up()
-  expect (tab.count(css(".surface")), tab.count(css("#map [data-place]"))) == (3, 2)
+  expect glance(tab) == "13 coins, 3 pieces, 2 buildings"
 }
 
 test "dragging back to the start removes nothing" {
   tab = open_game()
   tab.click("Remove")
   drag(tab, [(3, 4), (3, 5), (3, 4)])
-  expect (tab.count(css(".surface")), tab.count(css("#map [data-place]"))) == (4, 2)
+  expect glance(tab) == "12 coins, 4 pieces, 2 buildings"
 }
 
 test "a second finger doesn't steer a drag, and an interrupted one builds nothing" {
@@ -136,14 +136,14 @@ test "a straight drag from home and back, fast or slow, leaves nothing to undo" 
     }
 
     tab.pointer_up()
-    expect player.glance(tab) == ("", "12 coins", 4) and tab.is_disabled("Undo")
+    expect glance(tab) == "12 coins, 4 pieces, 2 buildings" and tab.is_disabled("Undo")
   }
 }
 
 test "a drag around a ring lays it" {
   tab = open_game()
   drag(tab, [(3, 6), (3, 7), (3, 8), (2, 7), (3, 6)])
-  expect player.glance(tab) == ("", "8 coins", 8)
+  expect glance(tab) == "8 coins, 8 pieces, 2 buildings"
 }
 
 fn tool_in_hand(tab: BrowserTab) -> Text {

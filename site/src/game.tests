@@ -34,7 +34,7 @@ test "so is one that another tab's new town has no use for" {
   other = open_game()
   player.click_all(other, ["Album", "Start a new town", "Start again"])
   player.click_tile(one, 11, 0)
-  expect one.count(css("#map [data-place]")) == 2
+  expect player.glance(one) == "12 coins, 4 pieces, 2 buildings"
 }
 
 test "the town is still there after a reload" {
@@ -182,9 +182,10 @@ const saved_on_a_visit = """
 test "a game that was saved on a visit opens as it was left, and its album's town can be used" {
   tab = open_game()
   player.reload_with_save(tab, saved_on_a_visit)
-  expect player.glance(tab) == ("Visiting year 1", "14 coins", 2)
+  expect player.glance(tab) == "Visiting year 1: 14 coins, 2 pieces, 0 buildings"
   player.click_all(tab, ["Return to the present", "Album"])
-  expect player.glance(tab) == ("", "27 coins", 1) and player.pictures(tab) == ("8:10:59 ★★☆", 7)
+  expect player.glance(tab) == "27 coins, 1 piece, 1 building"
+    and player.pictures(tab) == ("8:10:59 ★★☆", 7)
   tab.click("Use this town")
-  expect player.glance(tab) == ("", "21 coins", 7)
+  expect player.glance(tab) == "21 coins, 7 pieces, 4 buildings"
 }

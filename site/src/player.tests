@@ -128,9 +128,12 @@ pub fn move(tab: BrowserTab, title: Str, x: Int, y: Int) {
   click_tile(tab, x, y)
 }
 
-// What the banner says, the coins, and the pieces of road on the map.
-pub fn glance(tab: BrowserTab) -> (Text, Text, Int) {
-  (text_of(tab, "#visit p"), text_of(tab, "#coins"), tab.count(css("#map .surface")))
+// The banner and the map, as in "Visiting year 1: 9 coins, 7 pieces, 4 buildings".
+pub fn glance(tab: BrowserTab) -> Text {
+  banner = tab.texts(css("#visit p")).map(words => "{words}: ").join("")
+  pieces = tab.count(css("#map .surface")).with_noun("piece", "pieces")
+  buildings = tab.count(css("#map [data-place]")).with_noun("building", "buildings")
+  "{banner}{text_of(tab, "#coins")}, {pieces}, {buildings}"
 }
 
 pub fn stands_at(tab: BrowserTab, place: Place, x: Int, y: Int) -> Bool {

@@ -14,7 +14,7 @@ fn open_album_in_second_year() -> BrowserTab {
   tab.click("On to year 2")
   drag(tab, [(3, 6), (4, 6)])
   build(tab, "High School", 7, 1)
-  expect glance(tab) == ("", "20 coins", 8)
+  expect glance(tab) == "20 coins, 8 pieces, 5 buildings"
   tab.click("Album")
   tab
 }
@@ -35,7 +35,8 @@ test "going back puts that year's town on the map, with its coins, riders and st
   expect text_of(tab, "figure button") == "Go back to year 1 | Use this town"
 
   tab.click("Go back to year 1")
-  expect tab.count(css(".album")) == 0 and glance(tab) == ("Visiting year 1", "9 coins", 7)
+  expect tab.count(css(".album")) == 0
+    and glance(tab) == "Visiting year 1: 9 coins, 7 pieces, 4 buildings"
   expect text_of(tab, "#load") == "253 kg 7 aboard" and not tab.has_text(css("main"), "High School")
   expect tab.count(css("[data-place=high_school]")) == 0
   expect text_of(tab, "#verdict h3") == "Everyone is there by 8:10:59"
@@ -55,17 +56,18 @@ test "a quicker town goes in the album, and the present is as it was left" {
   tab.click("Put it in the album")
   expect pictures(tab) == ("8:08:55 ★★★", 11) and text_of(tab, ".target") == ""
   tab.click("Back to town")
-  expect glance(tab) == ("Visiting year 1", "3 coins", 11)
+  expect glance(tab) == "Visiting year 1: 3 coins, 11 pieces, 4 buildings"
 
   tab.click("Return to the present")
-  expect glance(tab) == ("", "20 coins", 8) and tab.has_text(css("#chapter"), "Year 2 of 8")
+  expect glance(tab) == "20 coins, 8 pieces, 5 buildings"
+    and tab.has_text(css("#chapter"), "Year 2 of 8")
   expect text_of(tab, "#load") == "269 kg 7 aboard" and text_of(tab, "#star-count") == "★ 3"
   expect stands_at(tab, :windmill, 3, 0) and stands_at(tab, :high_school, 7, 1)
 
   // The keys still work, though the button that had the focus has gone.
   for stars in ["★ 3", "★ 2"] {
     tab.press("ctrl+z")
-    expect glance(tab) == ("Visiting year 1", "3 coins", 11)
+    expect glance(tab) == "Visiting year 1: 3 coins, 11 pieces, 4 buildings"
     expect text_of(tab, "#star-count") == stars
   }
 }
@@ -81,10 +83,11 @@ test "a slower or an equal town leaves the album alone, and is no step for Undo"
   expect pictures(tab) == ("8:10:59 ★★☆", 7)
 
   click_all(tab, ["Back to town", "Undo"])
-  expect stands_at(tab, :windmill, 3, 0) and glance(tab) == ("Visiting year 1", "8 coins", 8)
+  expect stands_at(tab, :windmill, 3, 0)
+    and glance(tab) == "Visiting year 1: 8 coins, 8 pieces, 4 buildings"
   expect text_of(tab, "#verdict h3") == "Everyone is there by 8:10:59"
   click_all(tab, ["Put it in the album", "Go back to year 1"])
-  expect glance(tab) == ("Visiting year 1", "9 coins", 7)
+  expect glance(tab) == "Visiting year 1: 9 coins, 7 pieces, 4 buildings"
 }
 
 test "a visit survives a reload, other tabs follow it, and Undo brings back dropped work" {
@@ -93,25 +96,29 @@ test "a visit survives a reload, other tabs follow it, and Undo brings back drop
   drag(tab, [(3, 6), (2, 6), (1, 6)])
   tab.reload()
   other = open_game()
-  expect glance(tab) == ("Visiting year 1", "7 coins", 9) and glance(other) == glance(tab)
+  expect glance(tab) == "Visiting year 1: 7 coins, 9 pieces, 4 buildings"
+    and glance(other) == glance(tab)
   tab.click("Return to the present")
-  expect glance(tab) == ("", "20 coins", 8) and glance(other) == glance(tab)
+  expect glance(tab) == "20 coins, 8 pieces, 5 buildings" and glance(other) == glance(tab)
   click_all(tab, ["Album", "Go back to year 1"])
-  expect glance(tab) == ("Visiting year 1", "9 coins", 7) and glance(other) == glance(tab)
+  expect glance(tab) == "Visiting year 1: 9 coins, 7 pieces, 4 buildings"
+    and glance(other) == glance(tab)
   click_all(tab, ["Undo", "Undo"])
-  expect glance(tab) == ("Visiting year 1", "7 coins", 9) and glance(other) == glance(tab)
+  expect glance(tab) == "Visiting year 1: 7 coins, 9 pieces, 4 buildings"
+    and glance(other) == glance(tab)
 }
 
 test "starting a new town clears the visit and the album's towns, and Undo brings them back" {
   set_time_limit(120s)
   tab = visit_first_year()
   click_all(tab, ["Album", "Start a new town", "Start again", "Album"])
-  expect glance(tab) == ("", "12 coins", 4) and text_of(tab, "#star-count") == "★ 0"
+  expect glance(tab) == "12 coins, 4 pieces, 2 buildings" and text_of(tab, "#star-count") == "★ 0"
   expect pictures(tab) == ("", 0) and tab.count(css("figure button")) == 0
   click_all(tab, ["Back to town", "Undo", "Album"])
-  expect glance(tab) == ("Visiting year 1", "9 coins", 7) and pictures(tab) == ("8:10:59 ★★☆", 7)
+  expect glance(tab) == "Visiting year 1: 9 coins, 7 pieces, 4 buildings"
+    and pictures(tab) == ("8:10:59 ★★☆", 7)
   click_all(tab, ["Back to town", "Return to the present"])
-  expect glance(tab) == ("", "20 coins", 8)
+  expect glance(tab) == "20 coins, 8 pieces, 5 buildings"
 }
 
 // What the version before visits saved, just after going on to year 2 with the first town.
@@ -129,13 +136,13 @@ test "an older save's year is visited from the lane, and gets a map once its tim
   tab = open_game()
   player.reload_with_save(tab, older_save)
   tab.click("Album")
-  expect glance(tab) == ("", "21 coins", 7) and text_of(tab, "#star-count") == "★ 2"
+  expect glance(tab) == "21 coins, 7 pieces, 4 buildings" and text_of(tab, "#star-count") == "★ 2"
   expect text_of(tab, ".result") == "8:10:59 ★★☆" and tab.count(css(".miniature")) == 0
 
   tab.click("Go back to year 1")
-  expect glance(tab) == ("Visiting year 1", "12 coins", 4)
+  expect glance(tab) == "Visiting year 1: 12 coins, 4 pieces, 2 buildings"
   expect stands_at(tab, :nursery, 3, 4) and stands_at(tab, :village_school, 3, 2)
-  expect tab.count(css("#map [data-place]")) == 2 and tab.count(css("#verdict.works")) == 0
+  expect tab.count(css("#verdict.works")) == 0
   expect not tab.is_visible("Put it in the album") and tab.is_visible("Return to the present")
 
   finish_first_town(tab)
@@ -150,7 +157,7 @@ test "an older save's year is visited from the lane, and gets a map once its tim
 test "the lane of a later year has that year's riders and coins" {
   tab = open_oldest_save(fine_town(5), times: [659, 840, 781, 900])
   click_all(tab, ["Album", "Go back to year 4"])
-  expect glance(tab) == ("Visiting year 4", "34 coins", 4)
+  expect glance(tab) == "Visiting year 4: 34 coins, 4 pieces, 2 buildings"
   expect text_of(tab, "#load") == "301 kg 7 aboard"
 }
 
@@ -161,12 +168,13 @@ test "the last year can be visited, apart from the present that's in the same ye
   tab.click("Move Bakery")
   expect tab.count(css(".site")) > 0
   click_all(tab, ["Album", "Go back to year 8"])
-  expect glance(tab) == ("Visiting year 8", "37 coins", 19) and tab.count(css(".site")) == 0
+  expect glance(tab) == "Visiting year 8: 37 coins, 19 pieces, 7 buildings"
+    and tab.count(css(".site")) == 0
   expect text_of(tab, "#verdict h3") == "Everyone is there by 8:18:06"
   expect text_of(tab, "#verdict button") == "Put it in the album"
 
   click_all(tab, ["Move Bakery", "Return to the present"])
-  expect glance(tab) == ("", "36 coins", 20) and tab.count(css(".site")) == 0
+  expect glance(tab) == "36 coins, 20 pieces, 7 buildings" and tab.count(css(".site")) == 0
   expect text_of(tab, "#verdict h3") == "Everyone is there by 8:20:14"
 }
 
@@ -179,7 +187,7 @@ test "going back to the year that's being visited puts down a road, and alone is
   click_all(tab, ["Album", "Go back to year 8"])
   expect tab.count(css(".anchor")) == 0
   tab.click("Undo")
-  expect glance(tab) == ("", "37 coins", 19)
+  expect glance(tab) == "37 coins, 19 pieces, 7 buildings"
 }
 
 test "a drag that began on a visit builds nothing in the present, if another tab returns" {
@@ -188,10 +196,10 @@ test "a drag that began on a visit builds nothing in the present, if another tab
   click_all(one, ["Album", "Go back to year 8"])
   other = open_game()
   player.begin_drag(one, [(3, 6), (4, 6)])
-  expect glance(one) == ("Visiting year 8", "36 coins", 20)
+  expect glance(one) == "Visiting year 8: 36 coins, 20 pieces, 7 buildings"
   other.click("Return to the present")
   one.pointer_up()
-  expect glance(one) == ("", "37 coins", 19) and glance(other) == glance(one)
+  expect glance(one) == "37 coins, 19 pieces, 7 buildings" and glance(other) == glance(one)
 }
 
 test "the second half of a double click on Go back isn't a click on the map" {

@@ -6,8 +6,6 @@ import ./layout { Point }
 
 with test_tabs
 
-fn buildings(tab: BrowserTab) -> Int { tab.count(css("#map [data-place]")) }
-
 fn has_half_drawn_road(tab: BrowserTab) -> Bool { tab.count(css(".anchor")) > 0 }
 
 // Clicks wherever the pointer is, whatever has come to be there.
@@ -47,14 +45,15 @@ test "a double click that closes How to play spares the Bakery, and Start again 
   expect tab.count(css(".help")) == 1
   click_here(tab)
   click_here(tab)
-  expect tab.count(css(".help")) == 0 and buildings(tab) == 7
+  expect tab.count(css(".help")) == 0 and glance(tab) == "37 coins, 19 pieces, 7 buildings"
   wait(1s)
   click_here(tab)
-  expect buildings(tab) == 6 and tab.count(css("#map [data-place=bakery]")) == 0
+  expect glance(tab) == "37 coins, 19 pieces, 6 buildings"
+    and tab.count(css("#map [data-place=bakery]")) == 0
 
   click_all(tab, ["Album", "Start a new town"])
   tab.double_click("Start again")
-  expect glance(tab) == ("", "12 coins", 4) and not has_half_drawn_road(tab)
+  expect glance(tab) == "12 coins, 4 pieces, 2 buildings" and not has_half_drawn_road(tab)
 }
 
 test "on a phone, a double click on Return to the present or Back to town leaves the town alone" {
@@ -67,7 +66,7 @@ test "on a phone, a double click on Return to the present or Back to town leaves
   expect top_of(tab, "#map").round() == -30.0
   tab.pointer_up()
   click_here(tab)
-  expect glance(tab) == ("", "37 coins", 19)
+  expect glance(tab) == "37 coins, 19 pieces, 7 buildings"
   expect text_of(tab, "#verdict h3") == "Everyone is there by 8:18:06"
 
   tab.click("Street")
@@ -145,7 +144,7 @@ test "a quick click elsewhere counts, and so do both halves of a double click on
   tab.click("Remove")
   player.hover(tab, 3, 4)
   tab.double_click(css("#map"))
-  expect buildings(tab) == 1 and glance(tab) == ("", "14 coins", 2)
+  expect glance(tab) == "14 coins, 2 pieces, 1 building"
 }
 
 test "a quick click 20 pixels from the one that closed How to play counts, and one at 12 doesn't" {
@@ -162,7 +161,7 @@ test "a quick click 20 pixels from the one that closed How to play counts, and o
     expect tab.count(css(".help")) == 0
   }
 
-  expect buildings(tab) == if is_taken { 6 } else { 7 }
+  expect glance(tab) == "37 coins, 19 pieces, {if is_taken { 6 } else { 7 }} buildings"
   expect (tab.count(css("#map [data-place=bakery]")) == 0) == is_taken
   expect tab.is_enabled("Undo") == is_taken
 }

@@ -1,5 +1,5 @@
 import test_tabs { BrowserTab, css }
-import ../player { click_point, point_at, text_of }
+import ../player { click_point, glance, point_at, text_of }
 import ../rules/hex { Tile }
 import ../rules/places { Place }
 import ../rules/roads { Link, Road }
@@ -15,10 +15,6 @@ fn open_second_year(tool: Str = "Remove") -> BrowserTab {
   tab
 }
 
-fn stock(tab: BrowserTab) -> (Int, Int, Text) {
-  (tab.count(css("#map [data-place]")), tab.count(css(".surface")), text_of(tab, "#coins"))
-}
-
 fn is_standing(tab: BrowserTab, place: Place) -> Bool {
   tab.count(css("#map [data-place={place.name}]")) == 1
 }
@@ -31,9 +27,9 @@ fn right_click(tab: BrowserTab, point: Point) {
 test "only the main button removes" {
   tab = open_second_year()
   right_click(tab, layout.center(at(7, 1)))
-  expect stock(tab) == (5, 11, "9 coins") and tab.is_disabled("Undo")
+  expect glance(tab) == "9 coins, 11 pieces, 5 buildings" and tab.is_disabled("Undo")
   player.click_tile(tab, 7, 1)
-  expect stock(tab) == (4, 11, "9 coins")
+  expect glance(tab) == "9 coins, 11 pieces, 4 buildings"
 }
 
 test "only the main button begins or ends a road" {
@@ -43,7 +39,7 @@ test "only the main button begins or ends a road" {
   right_click(tab, layout.center(at(5, 6)))
   expect tab.is_disabled("Undo")
   player.click_tile(tab, 4, 6)
-  expect stock(tab) == (5, 12, "8 coins")
+  expect glance(tab) == "8 coins, 12 pieces, 5 buildings"
 }
 
 test "a click on a school's wall, window or roof removes the school, and no road" {
@@ -55,7 +51,7 @@ test "a click on a school's wall, window or roof removes the school, and no road
     (Place.village_school, at(5, 3), 21.0, -31.0),
   ] {
     click_point(tab, layout.center(tile).plus(x, y))
-    expect stock(tab) == (4, 11, "9 coins") and not is_standing(tab, place)
+    expect glance(tab) == "9 coins, 11 pieces, 4 buildings" and not is_standing(tab, place)
     tab.click("Undo")
   }
 }
@@ -63,7 +59,7 @@ test "a click on a school's wall, window or roof removes the school, and no road
 test "a road beside a building can be clicked" {
   tab = open_second_year()
   click_point(tab, layout.midpoint(at(7, 1), at(8, 1)))
-  expect stock(tab) == (5, 10, "12 coins") and tab.count(css(".surface.ramp")) == 1
+  expect glance(tab) == "12 coins, 10 pieces, 5 buildings" and tab.count(css(".surface.ramp")) == 1
 }
 
 test "a road behind a building can be dragged along, from its end or from where it's hidden" {
@@ -75,7 +71,7 @@ test "a road behind a building can be dragged along, from its end or from where 
     tab.pointer_down()
     point_at(tab, to)
     tab.pointer_up()
-    expect stock(tab) == (5, 10, "10 coins")
+    expect glance(tab) == "10 coins, 10 pieces, 5 buildings"
     tab.click("Undo")
   }
 }
@@ -83,15 +79,15 @@ test "a road behind a building can be dragged along, from its end or from where 
 test "a building's shadow and its name aren't part of it" {
   tab = open_second_year()
   click_point(tab, layout.center(at(7, 1)).plus(23.0, -4.5))
-  expect stock(tab) == (5, 10, "12 coins")
+  expect glance(tab) == "12 coins, 10 pieces, 5 buildings"
 
   // This street runs under the Village School's name.
   tab.click("Street")
   player.drag(tab, [(5, 2), (6, 2)])
-  expect stock(tab) == (5, 11, "11 coins")
+  expect glance(tab) == "11 coins, 11 pieces, 5 buildings"
   tab.click("Remove")
   click_point(tab, layout.center(at(5, 3)).plus(0.0, -64.0))
-  expect stock(tab) == (5, 10, "12 coins")
+  expect glance(tab) == "12 coins, 10 pieces, 5 buildings"
 }
 
 test "the red ring on a building that can't be reached doesn't take the click" {
@@ -123,7 +119,13 @@ test "a round sign in front of a building takes the click, as large as it's draw
     point = layout.center(at(8, 2)).plus(x, y)
     tab.finger_down(css("#map"), point.x, point.y)
     tab.finger_up()
-    expect stock(tab) == if is_on_sign { (1, 1, "27 coins") } else { (0, 2, "26 coins") }
+    expect glance(tab)
+      == if is_on_sign {
+        "27 coins, 1 piece, 1 building"
+      } else {
+        "26 coins, 2 pieces, 0 buildings"
+      }
+
     expect (tab.count(css(".sign.slope")) == 0) == is_on_sign
     tab.click("Undo")
   }
@@ -137,14 +139,14 @@ test "a yellow sign in front of a building lets the click through" {
   expect tab.attribute(css(".sign.corner"), "transform") == "translate(754.0 446.0) scale(1)"
   tab.click("Remove")
   click_point(tab, Point { x: 748.0, y: 444.0 })
-  expect stock(tab) == (0, 2, "26 coins")
+  expect glance(tab) == "26 coins, 2 pieces, 0 buildings"
 }
 
 test "a right click on a building isn't held against the next press" {
   tab = open_second_year()
   right_click(tab, layout.center(at(7, 1)).plus(23.0, -14.0))
   click_point(tab, layout.midpoint(at(7, 1), at(8, 1)))
-  expect stock(tab) == (5, 10, "12 coins")
+  expect glance(tab) == "12 coins, 10 pieces, 5 buildings"
 }
 
 test "Enter works on the tile under the cursor, though the pointer is on a building" {
@@ -153,16 +155,16 @@ test "Enter works on the tile under the cursor, though the pointer is on a build
   point_at(tab, layout.center(at(5, 3)).plus(20.0, -36.0))
   expect text_of(tab, "#whereabouts").starts_with("Column 7, row 3")
   tab.press("enter")
-  expect stock(tab) == (5, 9, "13 coins")
+  expect glance(tab) == "13 coins, 9 pieces, 5 buildings"
   for name in ["right", "up", "enter"] { tab.press(name) }
-  expect stock(tab) == (4, 9, "13 coins") and not is_standing(tab, :high_school)
+  expect glance(tab) == "13 coins, 9 pieces, 4 buildings" and not is_standing(tab, :high_school)
 }
 
 test "a road tool starts from the ground behind a building" {
   tab = open_second_year(tool: "Street")
   click_point(tab, layout.center(at(5, 3)).plus(20.0, -36.0))
   player.click_tile(tab, 5, 2)
-  expect stock(tab) == (5, 12, "8 coins")
+  expect glance(tab) == "8 coins, 12 pieces, 5 buildings"
   expect tab.count(css(".surface[d='M 442.0 241.0 L 520.0 241.0']")) == 1
 }
 
@@ -170,15 +172,15 @@ test "a click on a street in plain view takes that piece, and no building or oth
   tab = player.open_game()
   tab.click("Remove")
   for (tile, x, y, left) in [
-    (at(3, 4), 9.0, 13.0, (2, 3, "13 coins")),
-    (at(3, 2), -9.0, 15.0, (2, 3, "13 coins")),
-    (at(3, 5), -8.0, 12.0, (2, 3, "13 coins")),
+    (at(3, 4), 9.0, 13.0, "13 coins, 3 pieces, 2 buildings"),
+    (at(3, 2), -9.0, 15.0, "13 coins, 3 pieces, 2 buildings"),
+    (at(3, 5), -8.0, 12.0, "13 coins, 3 pieces, 2 buildings"),
     // A tile's center stands for the whole tile.
-    (at(3, 5), 0.0, 0.0, (2, 2, "14 coins")),
-    (at(3, 4), 0.0, 0.0, (1, 4, "12 coins")),
+    (at(3, 5), 0.0, 0.0, "14 coins, 2 pieces, 2 buildings"),
+    (at(3, 4), 0.0, 0.0, "12 coins, 4 pieces, 1 building"),
   ] {
     click_point(tab, layout.center(tile).plus(x, y))
-    expect stock(tab) == left
+    expect glance(tab) == left
     tab.click("Undo")
   }
 }
@@ -206,7 +208,7 @@ test "a click on any part of any kind of road takes that piece alone, but for a 
   tab = player.open_oldest_save(town)
   tab.resize(2560, 1500)
   tab.click("Remove")
-  (buildings, pieces, _) = stock(tab)
+  expect glance(tab) == "48 coins, 12 pieces, 2 buildings"
   piece = css(".surface[d='{streets.course(road, min(one, other), max(one, other))}']")
   expect tab.count(piece) == 1
   for (from, to) in [(one, other), (other, one)] {
@@ -214,15 +216,20 @@ test "a click on any part of any kind of road takes that piece alone, but for a 
       for aside in [1.0 - half_width, 0.0, half_width - 1.0] {
         point = on_road(road, from, to, along, aside)
         click_point(tab, point)
-        expect (point, tab.count(piece), stock(tab))
-          == (point, 0, (buildings, pieces - 1, "{town.coins() + road.price} coins"))
+        expect (point, tab.count(piece), glance(tab))
+          == (point, 0, "{48 + road.price} coins, 11 pieces, 2 buildings")
         tab.press("ctrl+z")
       }
     }
 
     click_point(tab, on_road(road, from, to, 9.0, 0.0))
-    expect (stock(tab).0, stock(tab).1)
-      == if town.place_at(from) is none { (buildings, pieces - 2) } else { (buildings - 1, pieces) }
+    left = if town.place_at(from) is none {
+      "10 pieces, 2 buildings"
+    } else {
+      "12 pieces, 1 building"
+    }
+
+    expect glance(tab).ends_with(", {left}")
     tab.press("ctrl+z")
   }
 }
@@ -251,13 +258,13 @@ test "a drag with Remove that reaches no other tile spares the building that it 
   tab.click("Remove")
   drag_from(tab, at(3, 4), [(0.0, 0.0), (19.0, 28.0)])
   drag_from(tab, at(3, 4), [(0.0, 0.0), (17.0, 25.0), (0.0, 0.0)])
-  expect stock(tab) == (2, 4, "12 coins") and tab.is_disabled("Undo")
+  expect glance(tab) == "12 coins, 4 pieces, 2 buildings" and tab.is_disabled("Undo")
 }
 
 test "a drag with Remove that leaves the map spares the building that it began on" {
   tab = open_second_year()
   drag_from(tab, at(9, 1), [(0.0, 0.0), (0.0, -200.0)])
-  expect stock(tab) == (5, 11, "9 coins") and tab.is_disabled("Undo")
+  expect glance(tab) == "9 coins, 11 pieces, 5 buildings" and tab.is_disabled("Undo")
 }
 
 test "on a phone, a tap that slips takes the school, and a drag takes the street behind it" {
@@ -270,19 +277,19 @@ test "on a phone, a tap that slips takes the school, and a drag takes the street
     (Place.high_school, layout.center(at(7, 1)).plus(23.0, -14.0), 14.0, 0.0),
   ] {
     slip(tab, touched, x, y)
-    expect stock(tab) == (4, 11, "9 coins") and not is_standing(tab, place)
+    expect glance(tab) == "9 coins, 11 pieces, 4 buildings" and not is_standing(tab, place)
     tab.press("ctrl+z")
   }
 
   slip(tab, layout.center(at(5, 3)).plus(21.0, -31.0), -21.0, 31.0)
-  expect stock(tab) == (5, 10, "10 coins")
+  expect glance(tab) == "10 coins, 10 pieces, 5 buildings"
 }
 
 test "on a phone, a tap that slips begins a road" {
   tab = player.open_on_touch_screen(390, 844)
   slip(tab, layout.center(at(3, 6)), 5.0 * pixel(tab), 0.0)
   player.tap_tile(tab, 5, 6)
-  expect stock(tab) == (2, 6, "10 coins")
+  expect glance(tab) == "10 coins, 6 pieces, 2 buildings"
 }
 
 test "with any tool, a press is a click up to 12 units or 8 pixels, whichever is more" {
@@ -341,7 +348,7 @@ test "a click on the sky drops a half-drawn road, and the next click only begins
   expect tab.count(css(".anchor")) == 0
   player.click_tile(tab, 5, 6)
   expect tab.attribute(css(".anchor"), "transform") == layout.center(at(5, 6)).translation()
-  expect stock(tab) == (2, 4, "12 coins") and tab.is_disabled("Undo")
+  expect glance(tab) == "12 coins, 4 pieces, 2 buildings" and tab.is_disabled("Undo")
 }
 
 test "a road's second click can be dragged on, or back along the road that was aimed" {
@@ -355,7 +362,7 @@ test "a road's second click can be dragged on, or back along the road that was a
   tab = player.open_game()
   player.click_tile(tab, 3, 6)
   player.drag(tab, dragged)
-  expect stock(tab) == (2, 4 + laid, coins)
+  expect glance(tab) == "{coins}, {4 + laid} pieces, 2 buildings"
   way = [at(3, 6), at(4, 6), at(5, 6), at(5, 7)]
   for i in 0..laid { expect has_piece(tab, way[i], way[i + 1]) }
 }
@@ -369,16 +376,16 @@ test "a drag with Remove from near a street's end starts at that end's tile" {
   tab.pointer_down()
   point_at(tab, layout.center(end))
   tab.pointer_up()
-  expect stock(tab) == (2, 3, "13 coins") and not has_piece(tab, at(3, 5), end)
+  expect glance(tab) == "13 coins, 3 pieces, 2 buildings" and not has_piece(tab, at(3, 5), end)
 }
 
 test "a click on a tile's bare ground takes its building, or else all its roads" {
   tab = player.open_game()
   tab.click("Remove")
   click_point(tab, layout.center(at(3, 4)).plus(-25.0, 15.0))
-  expect stock(tab) == (1, 4, "12 coins") and not is_standing(tab, :nursery)
+  expect glance(tab) == "12 coins, 4 pieces, 1 building" and not is_standing(tab, :nursery)
   tab.click("Undo")
   click_point(tab, layout.center(at(3, 5)).plus(25.0, 5.0))
-  expect stock(tab) == (2, 2, "14 coins")
+  expect glance(tab) == "14 coins, 2 pieces, 2 buildings"
   expect not has_piece(tab, at(3, 5), at(3, 4)) and not has_piece(tab, at(3, 5), at(3, 6))
 }
