@@ -26,11 +26,7 @@ test "the page fits a phone, where two taps lay a street" {
   tab = open_tab("/")
   tab.resize(360, 740)
   expect not tab.overflows_horizontally(css("html"))
-  for x in [286.0, 442.0] {
-    tab.finger_down(css("#map"), x, 478.0)
-    tab.finger_up()
-  }
-
+  for x in [3, 5] { player.click_tile(tab, x, 6, using: :finger) }
   expect tab.texts(css("#coins")) == ["10 coins"]
 }
 
@@ -71,7 +67,7 @@ test "a large phone that's held sideways gets as large a map as a smaller one" {
   tab.click("Remove")
   expect map_width(tab) == at_first
   tab.click("Bridge")
-  player.tap_tile(tab, 3, 6)
+  player.click_tile(tab, 3, 6, using: :finger)
   expect tab.count(css(".anchor")) == 1 and map_width(tab) == at_first
 }
 

@@ -31,7 +31,7 @@ test "keys choose a tool, undo and redo" {
 
 test "Escape drops a drag, and a building that's in hand" {
   tab = open_game()
-  player.begin_drag(tab, [(3, 6), (5, 6)])
+  player.hold_along(tab, [player.spot(3, 6), player.spot(5, 6)])
   tab.press("escape")
   tab.pointer_up()
   expect text_of(tab, "#coins") == "12 coins"

@@ -169,8 +169,7 @@ test "a copy that changes nothing puts down a half-drawn road, and starts no oth
 
   // The button lay over the map, where a later click counts.
   test_tabs.wait(600ms)
-  tab.pointer_down()
-  tab.pointer_up()
+  player.click_here(tab)
   expect tab.count(css(".anchor")) == 1
 }
 

@@ -1,5 +1,7 @@
 import test_tabs { BrowserTab, css }
-import ./player { click_point, click_tile, drag, glance, hover, open_game, text_of }
+import ./player {
+  click_point, click_tile, drag, drag_along, glance, open_game, point_at, spot, text_of,
+}
 import ./rules/sketch { at }
 
 with test_tabs
@@ -19,11 +21,11 @@ test "two clicks lay a street, and two on one tile lay nothing" {
   tab = open_game()
   click_tile(tab, 3, 6)
   click_tile(tab, 3, 6)
-  hover(tab, 5, 6)
+  point_at(tab, spot(5, 6))
   expect text_of(tab, "#coins") == "12 coins"
   click_tile(tab, 3, 6)
   click_tile(tab, 5, 6)
-  hover(tab, 1, 6)
+  point_at(tab, spot(1, 6))
   expect text_of(tab, "#coins") == "10 coins"
 }
 
@@ -32,7 +34,7 @@ test "dragging back to the start, or changing tools while aiming, builds nothing
   drag(tab, [(3, 6), (4, 6), (3, 6)])
   click_tile(tab, 5, 6)
   tab.click("Ramp")
-  hover(tab, 1, 6)
+  point_at(tab, spot(1, 6))
   expect text_of(tab, "#coins") == "12 coins"
 }
 
@@ -89,18 +91,15 @@ test "the sign on a cliff can be clicked, though it's far from any tile's center
 test "clicking a roof removes the building, and not the road behind it" {
   tab = open_game()
   tab.click("Remove")
-  click_point(tab, layout.center(at(3, 4)).plus(-10.0, -30.0))
+  click_point(tab, spot(3, 4).plus(-10.0, -30.0))
   expect glance(tab) == "12 coins, 4 pieces, 1 building"
 }
 
 test "dragging along a road from its middle removes that road, and not the building at its end" {
   tab = open_game()
-  (lane, nursery) = (layout.center(at(3, 5)), layout.center(at(3, 4)))
+  (lane, nursery) = (spot(3, 5), spot(3, 4))
   tab.click("Remove")
-  player.point_at(tab, lane.toward(nursery, 0.4))
-  tab.pointer_down()
-  player.point_at(tab, nursery)
-  tab.pointer_up()
+  drag_along(tab, [lane.toward(nursery, 0.4), nursery])
   expect glance(tab) == "13 coins, 3 pieces, 2 buildings"
 }
 
@@ -113,10 +112,8 @@ test "dragging back to the start removes nothing" {
 
 test "a second finger doesn't steer a drag, and an interrupted one builds nothing" {
   tab = open_game()
-  spots = [3, 5, 0].map(x => layout.center(at(x, 6)))
-  tab.finger_down(css("#map"), spots[0].x, spots[0].y)
-  tab.finger_move(css("#map"), spots[1].x, spots[1].y)
-  tab.finger_down(css("#map"), spots[2].x, spots[2].y, finger: 2)
+  player.hold_along(tab, [spot(3, 6), spot(5, 6)], using: :finger)
+  tab.finger_down(css("#map"), spot(0, 6).x, spot(0, 6).y, finger: 2)
   tab.finger_up(finger: 2)
   expect text_of(tab, "#coins") == "10 coins"
   tab.cancel_touch()
@@ -126,16 +123,12 @@ test "a second finger doesn't steer a drag, and an interrupted one builds nothin
 test "a straight drag from home and back, fast or slow, leaves nothing to undo" {
   set_time_limit(120s)
   (label, x, y) = each(("Street", 3, 8), ("Street", 4, 2), ("Street", 1, 5), ("Remove", 3, 2))
-  (home, far) = (layout.center(at(3, 6)), layout.center(at(x, y)))
+  (home, far) = (spot(3, 6), spot(x, y))
   tab = open_game()
   tab.click(label)
   for moves in [1, 60] {
-    player.begin_drag(tab, [(3, 6)])
-    for i in 1..=2 * moves {
-      player.point_at(tab, far.toward(home, F64((i - moves).abs()) / F64(moves)))
-    }
-
-    tab.pointer_up()
+    shares = List.filled_by(2 * moves + 1, i => F64((i - moves).abs()) / F64(moves))
+    drag_along(tab, shares.map(share => far.toward(home, share)))
     expect glance(tab) == "12 coins, 4 pieces, 2 buildings" and tab.is_disabled("Undo")
   }
 }

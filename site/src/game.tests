@@ -46,7 +46,7 @@ test "the town is still there after a reload" {
 
 test "two tabs build one town, even in the middle of a drag, and can't undo each other's work" {
   (one, other) = (open_game(), open_game())
-  player.begin_drag(one, [(3, 6), (4, 6)])
+  player.hold_along(one, [player.spot(3, 6), player.spot(4, 6)])
   drag(other, [(3, 6), (1, 6)])
   one.pointer_up()
   expect (text_of(one, "#coins"), text_of(other, "#coins")) == ("9 coins", "9 coins")

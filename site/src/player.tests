@@ -75,34 +75,50 @@ pub fn try_a_slower_site(tab: BrowserTab) {
 
 pub fn text_of(tab: BrowserTab, selector: Str) -> Text { tab.texts(css(selector)).join(" | ") }
 
+pub type Pointer = mouse | finger
+
+pub fn spot(x: Int, y: Int) -> Point { layout.center(at(x, y)) }
+
 pub fn point_at(tab: BrowserTab, point: Point) { tab.point_at(css("#map"), point.x, point.y) }
 
-pub fn hover(tab: BrowserTab, x: Int, y: Int) { point_at(tab, layout.center(at(x, y))) }
-
-pub fn click_point(tab: BrowserTab, point: Point) {
-  point_at(tab, point)
-  tab.pointer_down()
-  tab.pointer_up()
-}
-
-pub fn click_tile(tab: BrowserTab, x: Int, y: Int) { click_point(tab, layout.center(at(x, y))) }
-
-pub fn tap_tile(tab: BrowserTab, x: Int, y: Int) {
-  point = layout.center(at(x, y))
-  tab.finger_down(css("#map"), point.x, point.y)
-  tab.finger_up()
-}
-
-// Drags through these tiles, and doesn't let go.
-pub fn begin_drag(tab: BrowserTab, tiles: [(Int, Int)]) {
-  for i, (x, y) in tiles {
-    hover(tab, x, y)
-    if i == 0 { tab.pointer_down() }
+// Presses at the first of these points, moves through the others, and doesn't let go.
+pub fn hold_along(tab: BrowserTab, points: [Point], using: Pointer = :mouse) {
+  for i, point in points {
+    match using {
+      :mouse => {
+        point_at(tab, point)
+        if i == 0 { tab.pointer_down() }
+      }
+      :finger if i == 0 => tab.finger_down(css("#map"), point.x, point.y)
+      :finger => tab.finger_move(css("#map"), point.x, point.y)
+    }
   }
 }
 
+pub fn let_go(tab: BrowserTab, using: Pointer = :mouse) {
+  if using == :finger { tab.finger_up() } else { tab.pointer_up() }
+}
+
+pub fn drag_along(tab: BrowserTab, points: [Point], using: Pointer = :mouse) {
+  hold_along(tab, points, using: using)
+  let_go(tab, using: using)
+}
+
 pub fn drag(tab: BrowserTab, tiles: [(Int, Int)]) {
-  begin_drag(tab, tiles)
+  drag_along(tab, tiles.map(((x, y)) => spot(x, y)))
+}
+
+pub fn click_point(tab: BrowserTab, point: Point, using: Pointer = :mouse) {
+  drag_along(tab, [point], using: using)
+}
+
+pub fn click_tile(tab: BrowserTab, x: Int, y: Int, using: Pointer = :mouse) {
+  click_point(tab, spot(x, y), using: using)
+}
+
+// Clicks wherever the mouse is, whatever has come to be there.
+pub fn click_here(tab: BrowserTab) {
+  tab.pointer_down()
   tab.pointer_up()
 }
 
@@ -138,7 +154,7 @@ pub fn glance(tab: BrowserTab) -> Text {
 
 pub fn stands_at(tab: BrowserTab, place: Place, x: Int, y: Int) -> Bool {
   tab.attribute(css("#map [data-place={place.name}]"), "transform")
-    == layout.center(at(x, y)).plus(0.0, -7.0).translation()
+    == spot(x, y).plus(0.0, -7.0).translation()
 }
 
 // The times in the open album, and the pieces of road on its maps.

@@ -5,11 +5,20 @@ import ./rules/sketch { at }
 import ./rules/valley
 
 // Presses at the first point, moves through the others, and lets go at the last.
-fn after_stroke(town: Town, tool: Tool, points: [Point], target: Target = :ground) -> Town {
-  var drag = begin(town, tool, points[0], target: target) else return town
+fn path_after(
+  tool: Tool,
+  points: [Point],
+  town: Town = Town(),
+  target: Target = :ground,
+) -> List<Tile> {
+  var drag = begin(town, tool, points[0], target: target) else panic("that's on the map")
   for point in points[1..] { drag.move(point) }
   drag.end(points[points.size - 1])
-  tools.apply(town, tool, drag.path(tool)).town
+  drag.path(tool)
+}
+
+fn after_stroke(town: Town, tool: Tool, points: [Point], target: Target = :ground) -> Town {
+  tools.apply(town, tool, path_after(tool, points, town: town, target: target)).town
 }
 
 fn cheapest_road(link: Link) -> Road? { Road.all.first_where(road => road.misfit(link) is none) }
@@ -187,13 +196,6 @@ test "a straight drag covers the tiles from its start to its end, however it jum
 // The points after `from`, in equal moves.
 fn sweep(from: Point, to: Point, moves: Int) -> List<Point> {
   List.filled_by(moves, i => from.toward(to, F64(i + 1) / F64(moves)))
-}
-
-fn path_after(tool: Tool, points: [Point], target: Target = :ground) -> List<Tile> {
-  var drag = begin(Town(), tool, points[0], target: target) else panic("that's on the map")
-  for point in points[1..] { drag.move(point) }
-  drag.end(points[points.size - 1])
-  drag.path(tool)
 }
 
 type Moves = Int where 1 <= it <= 90

@@ -195,7 +195,7 @@ test "a drag that began on a visit builds nothing in the present, if another tab
   one = player.open_and_finish_last_year()
   click_all(one, ["Album", "Go back to year 8"])
   other = open_game()
-  player.begin_drag(one, [(3, 6), (4, 6)])
+  player.hold_along(one, [player.spot(3, 6), player.spot(4, 6)])
   expect glance(one) == "Visiting year 8: 36 coins, 20 pieces, 7 buildings"
   other.click("Return to the present")
   one.pointer_up()
@@ -205,15 +205,14 @@ test "a drag that began on a visit builds nothing in the present, if another tab
 test "the second half of a double click on Go back isn't a click on the map" {
   set_time_limit(120s)
   tab = player.open_after_fine_years(2)
-  player.hover(tab, 3, 6)
+  player.point_at(tab, player.spot(3, 6))
   tab.click("Album")
   tab.double_click("Go back to year 2")
   expect text_of(tab, "#visit p") == "Visiting year 2" and tab.count(css(".anchor")) == 0
 
   // A later click on the same spot counts.
   test_tabs.wait(600ms)
-  tab.pointer_down()
-  tab.pointer_up()
+  player.click_here(tab)
   expect tab.count(css(".anchor")) == 1
 }
 

@@ -1,18 +1,12 @@
 // A double click that begins off the map never builds or removes on it.
 import test_tabs { BrowserTab, css, wait }
-import ../player { click_all, glance, text_of }
-import ../rules/sketch { at, fine_town }
+import ../player { Pointer, click_all, click_here, glance, let_go, point_at, spot, text_of }
+import ../rules/sketch { fine_town }
 import ./layout { Point }
 
 with test_tabs
 
 fn has_half_drawn_road(tab: BrowserTab) -> Bool { tab.count(css(".anchor")) > 0 }
-
-// Clicks wherever the pointer is, whatever has come to be there.
-fn click_here(tab: BrowserTab) {
-  tab.pointer_down()
-  tab.pointer_up()
-}
 
 fn top_of(tab: BrowserTab, selector: Str) -> F64 { tab.bounding_box(css(selector)).y }
 
@@ -22,25 +16,21 @@ fn middle_of(tab: BrowserTab, target: Str) -> Point {
 }
 
 // Presses a point on the screen. A step that names a button might scroll to it first.
-fn hold_screen(tab: BrowserTab, point: Point, is_finger: Bool) {
+fn hold_screen(tab: BrowserTab, point: Point, using: Pointer = :mouse) {
   layers = ["dialog:not(.album)", "dialog", "html"].map(layer => css(layer))
   front = layers.first_where(layer => tab.count(layer) == 1) else panic("there's a page")
   box = tab.bounding_box(front)
   (x, y) = (point.x - box.x, point.y - box.y)
-  if is_finger { return tab.finger_down(front, x, y) }
+  if using == :finger { return tab.finger_down(front, x, y) }
   tab.point_at(front, x, y)
   tab.pointer_down()
-}
-
-fn let_go(tab: BrowserTab, is_finger: Bool) {
-  if is_finger { tab.finger_up() } else { tab.pointer_up() }
 }
 
 test "a double click that closes How to play spares the Bakery, and Start again begins no road" {
   set_time_limit(120s)
   tab = player.open_oldest_save(fine_town(8))
   tab.click("Remove")
-  player.point_at(tab, layout.center(at(2, 4)).plus(0.0, -20.0))
+  point_at(tab, spot(2, 4).plus(0.0, -20.0))
   tab.press("?")
   expect tab.count(css(".help")) == 1
   click_here(tab)
@@ -62,7 +52,7 @@ test "on a phone, a double click on Return to the present or Back to town leaves
   tab.resize(390, 844)
   click_all(tab, ["Album", "Go back to year 3", "Remove"])
   tab.scroll_by(css("#map"), 0.0, top_of(tab, "#map") + 30.0)
-  hold_screen(tab, middle_of(tab, "Return to the present"), false)
+  hold_screen(tab, middle_of(tab, "Return to the present"))
   expect top_of(tab, "#map").round() == -30.0
   tab.pointer_up()
   click_here(tab)
@@ -121,28 +111,28 @@ fn cover_map(tab: BrowserTab, cover: Cover) -> Point {
 
 test "whatever the first half of a double click or tap does, the map takes only a later press" {
   set_time_limit(120s)
-  (cover, is_finger) = (each(Cover.all), each(false, true))
+  (cover, using) = (each(Cover.all), each(Pointer.all))
   tab = player.open_after_fine_years(1)
-  spot = cover_map(tab, cover)
+  first = cover_map(tab, cover)
   wait(1s)
-  hold_screen(tab, spot, is_finger)
+  hold_screen(tab, first, using: using)
   wait(300ms)
-  let_go(tab, is_finger)
+  let_go(tab, using: using)
 
   // The halves are never in quite the same place. The map marks a tile once it has taken a press.
-  again = spot.plus(if is_finger { -20.0 } else { -3.0 }, 0.0)
+  again = first.plus(if using == :finger { -20.0 } else { -3.0 }, 0.0)
   for (pause, is_taken) in [(300ms, false), (600ms, true)] {
     wait(pause)
-    hold_screen(tab, again, is_finger)
+    hold_screen(tab, again, using: using)
     expect (pause, tab.count(css(".anchor")) == 1) == (pause, is_taken)
-    let_go(tab, is_finger)
+    let_go(tab, using: using)
   }
 }
 
 test "a quick click elsewhere counts, and so do both halves of a double click on the map" {
   tab = player.open_game()
   tab.click("Remove")
-  player.hover(tab, 3, 4)
+  point_at(tab, spot(3, 4))
   tab.double_click(css("#map"))
   expect glance(tab) == "14 coins, 2 pieces, 1 building"
 }
@@ -152,11 +142,11 @@ test "a quick click 20 pixels from the one that closed How to play counts, and o
   (pixels, is_taken) = each((20.0, true), (12.0, false))
   tab = player.open_oldest_save(fine_town(8))
   click_all(tab, ["Remove", "How to play"])
-  (map, bakery) = (tab.bounding_box(css("#map")), layout.center(at(2, 4)).plus(0.0, -12.0))
+  (map, bakery) = (tab.bounding_box(css("#map")), spot(2, 4).plus(0.0, -12.0))
   scale = map.width / layout.width
-  spot = Point { x: map.x + bakery.x * scale, y: map.y + bakery.y * scale }
-  for point in [spot.plus(0.0 - pixels, 0.0), spot] {
-    hold_screen(tab, point, false)
+  on_bakery = Point { x: map.x + bakery.x * scale, y: map.y + bakery.y * scale }
+  for point in [on_bakery.plus(0.0 - pixels, 0.0), on_bakery] {
+    hold_screen(tab, point)
     tab.pointer_up()
     expect tab.count(css(".help")) == 0
   }

@@ -1,5 +1,5 @@
 import test_tabs { BrowserTab, css }
-import ../player { click_point, glance, point_at, text_of }
+import ../player { click_point, click_tile, drag_along, glance, point_at, spot, text_of }
 import ../rules/hex { Tile }
 import ../rules/places { Place }
 import ../rules/roads { Link, Road }
@@ -26,19 +26,19 @@ fn right_click(tab: BrowserTab, point: Point) {
 
 test "only the main button removes" {
   tab = open_second_year()
-  right_click(tab, layout.center(at(7, 1)))
+  right_click(tab, spot(7, 1))
   expect glance(tab) == "9 coins, 11 pieces, 5 buildings" and tab.is_disabled("Undo")
-  player.click_tile(tab, 7, 1)
+  click_tile(tab, 7, 1)
   expect glance(tab) == "9 coins, 11 pieces, 4 buildings"
 }
 
 test "only the main button begins or ends a road" {
   tab = open_second_year(tool: "Street")
-  right_click(tab, layout.center(at(0, 6)))
-  player.click_tile(tab, 3, 6)
-  right_click(tab, layout.center(at(5, 6)))
+  right_click(tab, spot(0, 6))
+  click_tile(tab, 3, 6)
+  right_click(tab, spot(5, 6))
   expect tab.is_disabled("Undo")
-  player.click_tile(tab, 4, 6)
+  click_tile(tab, 4, 6)
   expect glance(tab) == "8 coins, 12 pieces, 5 buildings"
 }
 
@@ -64,13 +64,10 @@ test "a road beside a building can be clicked" {
 
 test "a road behind a building can be dragged along, from its end or from where it's hidden" {
   tab = open_second_year()
-  (behind, school) = (layout.center(at(6, 2)), layout.center(at(5, 3)))
+  (behind, school) = (spot(6, 2), spot(5, 3))
   roof = school.plus(21.0, -31.0)
   for (from, to) in [(behind, school), (school, behind), (roof, school), (roof, behind)] {
-    point_at(tab, from)
-    tab.pointer_down()
-    point_at(tab, to)
-    tab.pointer_up()
+    drag_along(tab, [from, to])
     expect glance(tab) == "10 coins, 10 pieces, 5 buildings"
     tab.click("Undo")
   }
@@ -78,7 +75,7 @@ test "a road behind a building can be dragged along, from its end or from where 
 
 test "a building's shadow and its name aren't part of it" {
   tab = open_second_year()
-  click_point(tab, layout.center(at(7, 1)).plus(23.0, -4.5))
+  click_point(tab, spot(7, 1).plus(23.0, -4.5))
   expect glance(tab) == "12 coins, 10 pieces, 5 buildings"
 
   // This street runs under the Village School's name.
@@ -86,7 +83,7 @@ test "a building's shadow and its name aren't part of it" {
   player.drag(tab, [(5, 2), (6, 2)])
   expect glance(tab) == "11 coins, 11 pieces, 5 buildings"
   tab.click("Remove")
-  click_point(tab, layout.center(at(5, 3)).plus(0.0, -64.0))
+  click_point(tab, spot(5, 3).plus(0.0, -64.0))
   expect glance(tab) == "12 coins, 10 pieces, 5 buildings"
 }
 
@@ -94,9 +91,9 @@ test "the red ring on a building that can't be reached doesn't take the click" {
   var town = town_along(3, sketch.fine_directions(3) + " e")
   town.dig_up(Link(at(7, 3), at(8, 3)))
   tab = player.open_oldest_save(town)
-  expect tab.attribute(css("#trouble"), "transform") == layout.center(at(8, 3)).translation()
+  expect tab.attribute(css("#trouble"), "transform") == spot(8, 3).translation()
   tab.click("Remove")
-  click_point(tab, layout.center(at(8, 3)).plus(24.0, -9.0))
+  click_point(tab, spot(8, 3).plus(24.0, -9.0))
   expect not is_standing(tab, :high_school) and tab.count(css(".surface")) == town.roads.size
 }
 
@@ -116,9 +113,7 @@ test "a round sign in front of a building takes the click, as large as it's draw
     (390, -20.0, -17.0, false),
   ] {
     tab.resize(width, 900)
-    point = layout.center(at(8, 2)).plus(x, y)
-    tab.finger_down(css("#map"), point.x, point.y)
-    tab.finger_up()
+    click_point(tab, spot(8, 2).plus(x, y), using: :finger)
     expect glance(tab)
       == if is_on_sign {
         "27 coins, 1 piece, 1 building"
@@ -144,7 +139,7 @@ test "a yellow sign in front of a building lets the click through" {
 
 test "a right click on a building isn't held against the next press" {
   tab = open_second_year()
-  right_click(tab, layout.center(at(7, 1)).plus(23.0, -14.0))
+  right_click(tab, spot(7, 1).plus(23.0, -14.0))
   click_point(tab, layout.midpoint(at(7, 1), at(8, 1)))
   expect glance(tab) == "12 coins, 10 pieces, 5 buildings"
 }
@@ -152,7 +147,7 @@ test "a right click on a building isn't held against the next press" {
 test "Enter works on the tile under the cursor, though the pointer is on a building" {
   tab = open_second_year()
   tab.focus(css("#map"))
-  point_at(tab, layout.center(at(5, 3)).plus(20.0, -36.0))
+  point_at(tab, spot(5, 3).plus(20.0, -36.0))
   expect text_of(tab, "#whereabouts").starts_with("Column 7, row 3")
   tab.press("enter")
   expect glance(tab) == "13 coins, 9 pieces, 5 buildings"
@@ -162,8 +157,8 @@ test "Enter works on the tile under the cursor, though the pointer is on a build
 
 test "a road tool starts from the ground behind a building" {
   tab = open_second_year(tool: "Street")
-  click_point(tab, layout.center(at(5, 3)).plus(20.0, -36.0))
-  player.click_tile(tab, 5, 2)
+  click_point(tab, spot(5, 3).plus(20.0, -36.0))
+  click_tile(tab, 5, 2)
   expect glance(tab) == "8 coins, 12 pieces, 5 buildings"
   expect tab.count(css(".surface[d='M 442.0 241.0 L 520.0 241.0']")) == 1
 }
@@ -234,36 +229,21 @@ test "a click on any part of any kind of road takes that piece alone, but for a 
   }
 }
 
-// Presses at the first of these offsets from a tile, and lets go at the last.
-fn drag_from(tab: BrowserTab, tile: Tile, offsets: [(F64, F64)]) {
-  for i, (x, y) in offsets {
-    point_at(tab, layout.center(tile).plus(x, y))
-    if i == 0 { tab.pointer_down() }
-  }
-
-  tab.pointer_up()
-}
-
-fn slip(tab: BrowserTab, from: Point, x: F64, y: F64) {
-  tab.finger_down(css("#map"), from.x, from.y)
-  tab.finger_move(css("#map"), from.x + x, from.y + y)
-  tab.finger_up()
-}
-
 // In the map's units.
 fn pixel(tab: BrowserTab) -> F64 { layout.width / tab.bounding_box(css("#map")).width }
 
 test "a drag with Remove that reaches no other tile spares the building that it began on" {
   tab = player.open_game()
   tab.click("Remove")
-  drag_from(tab, at(3, 4), [(0.0, 0.0), (19.0, 28.0)])
-  drag_from(tab, at(3, 4), [(0.0, 0.0), (17.0, 25.0), (0.0, 0.0)])
+  nursery = spot(3, 4)
+  drag_along(tab, [nursery, nursery.plus(19.0, 28.0)])
+  drag_along(tab, [nursery, nursery.plus(17.0, 25.0), nursery])
   expect glance(tab) == "12 coins, 4 pieces, 2 buildings" and tab.is_disabled("Undo")
 }
 
 test "a drag with Remove that leaves the map spares the building that it began on" {
   tab = open_second_year()
-  drag_from(tab, at(9, 1), [(0.0, 0.0), (0.0, -200.0)])
+  drag_along(tab, [spot(9, 1), spot(9, 1).plus(0.0, -200.0)])
   expect glance(tab) == "9 coins, 11 pieces, 5 buildings" and tab.is_disabled("Undo")
 }
 
@@ -272,23 +252,23 @@ test "on a phone, a tap that slips takes the school, and a drag takes the street
   tab = open_second_year()
   tab.resize(390, 844)
   for (place, touched, x, y) in [
-    (Place.village_school, layout.center(at(5, 3)).plus(20.0, -18.0), 0.0, -5.0 * pixel(tab)),
-    (Place.village_school, layout.center(at(5, 3)).plus(15.0, -28.0), -7.0, 12.0),
-    (Place.high_school, layout.center(at(7, 1)).plus(23.0, -14.0), 14.0, 0.0),
+    (Place.village_school, spot(5, 3).plus(20.0, -18.0), 0.0, -5.0 * pixel(tab)),
+    (Place.village_school, spot(5, 3).plus(15.0, -28.0), -7.0, 12.0),
+    (Place.high_school, spot(7, 1).plus(23.0, -14.0), 14.0, 0.0),
   ] {
-    slip(tab, touched, x, y)
+    drag_along(tab, [touched, touched.plus(x, y)], using: :finger)
     expect glance(tab) == "9 coins, 11 pieces, 4 buildings" and not is_standing(tab, place)
     tab.press("ctrl+z")
   }
 
-  slip(tab, layout.center(at(5, 3)).plus(21.0, -31.0), -21.0, 31.0)
+  drag_along(tab, [spot(5, 3).plus(21.0, -31.0), spot(5, 3)], using: :finger)
   expect glance(tab) == "10 coins, 10 pieces, 5 buildings"
 }
 
 test "on a phone, a tap that slips begins a road" {
   tab = player.open_on_touch_screen(390, 844)
-  slip(tab, layout.center(at(3, 6)), 5.0 * pixel(tab), 0.0)
-  player.tap_tile(tab, 5, 6)
+  drag_along(tab, [spot(3, 6), spot(3, 6).plus(5.0 * pixel(tab), 0.0)], using: :finger)
+  click_tile(tab, 5, 6, using: :finger)
   expect glance(tab) == "10 coins, 6 pieces, 2 buildings"
 }
 
@@ -305,33 +285,33 @@ test "with any tool, a press is a click up to 12 units or 8 pixels, whichever is
 
   tab = player.open_on_touch_screen(width, height)
   length = pixels * pixel(tab)
-  slip(tab, layout.center(at(3, 6)), 0.0, length)
+  drag_along(tab, [spot(3, 6), spot(3, 6).plus(0.0, length)], using: :finger)
   expect (tab.count(css(".anchor")) == 1) == is_click
 
   // A road's second tap and a building's tap are near the edge of a tile, and slip over it.
-  if not is_click { player.tap_tile(tab, 3, 6) }
-  slip(tab, layout.center(at(4, 6)).plus(35.0, 0.0), length, 0.0)
+  if not is_click { click_tile(tab, 3, 6, using: :finger) }
+  drag_along(tab, [spot(4, 6).plus(35.0, 0.0), spot(4, 6).plus(35.0 + length, 0.0)], using: :finger)
   expect text_of(tab, "#coins") == if is_click { "11 coins" } else { "10 coins" }
   tab.click("Move Nursery")
-  slip(tab, layout.center(at(0, 6)).plus(35.0, 0.0), length, 0.0)
+  drag_along(tab, [spot(0, 6).plus(35.0, 0.0), spot(0, 6).plus(35.0 + length, 0.0)], using: :finger)
   expect player.stands_at(tab, :nursery, if is_click { 0 } else { 1 }, 6)
 
   tab.click("Remove")
-  slip(tab, layout.center(at(3, 2)), 0.0 - length, 0.0)
+  drag_along(tab, [spot(3, 2), spot(3, 2).plus(0.0 - length, 0.0)], using: :finger)
   expect is_standing(tab, :village_school) == not is_click
 }
 
 // README.md gives this as a limit. If it's mended, that line goes too.
 test "on a phone, Ramp misses the edge of a round sign, and not its middle" {
   tab = player.open_on_touch_screen(390, 844)
-  player.tap_tile(tab, 3, 5)
-  player.tap_tile(tab, 4, 5)
+  click_tile(tab, 3, 5, using: :finger)
+  click_tile(tab, 4, 5, using: :finger)
   tab.click("Ramp")
   sign = layout.midpoint(at(3, 5), at(4, 5))
-  slip(tab, sign.plus(-7.0 * pixel(tab), 0.0), 0.0, 0.0)
+  click_point(tab, sign.plus(-7.0 * pixel(tab), 0.0), using: :finger)
   expect tab.count(css(".anchor")) == 1 and tab.count(css(".surface.ramp")) == 0
   tab.press("escape")
-  slip(tab, sign, 0.0, 0.0)
+  click_point(tab, sign, using: :finger)
   expect tab.count(css(".surface.ramp")) == 1
 }
 
@@ -342,12 +322,12 @@ fn has_piece(tab: BrowserTab, one: Tile, other: Tile) -> Bool {
 
 test "a click on the sky drops a half-drawn road, and the next click only begins another" {
   tab = player.open_game()
-  player.click_tile(tab, 3, 6)
+  click_tile(tab, 3, 6)
   expect tab.count(css(".anchor")) == 1
   click_point(tab, Point { x: 590.0, y: 10.0 })
   expect tab.count(css(".anchor")) == 0
-  player.click_tile(tab, 5, 6)
-  expect tab.attribute(css(".anchor"), "transform") == layout.center(at(5, 6)).translation()
+  click_tile(tab, 5, 6)
+  expect tab.attribute(css(".anchor"), "transform") == spot(5, 6).translation()
   expect glance(tab) == "12 coins, 4 pieces, 2 buildings" and tab.is_disabled("Undo")
 }
 
@@ -360,7 +340,7 @@ test "a road's second click can be dragged on, or back along the road that was a
   )
 
   tab = player.open_game()
-  player.click_tile(tab, 3, 6)
+  click_tile(tab, 3, 6)
   player.drag(tab, dragged)
   expect glance(tab) == "{coins}, {4 + laid} pieces, 2 buildings"
   way = [at(3, 6), at(4, 6), at(5, 6), at(5, 7)]
@@ -372,20 +352,17 @@ test "a drag with Remove from near a street's end starts at that end's tile" {
   tab = player.open_game()
   tab.click("Remove")
   expect has_piece(tab, at(3, 5), end)
-  point_at(tab, layout.center(at(3, 5)).plus(-8.0, 12.0))
-  tab.pointer_down()
-  point_at(tab, layout.center(end))
-  tab.pointer_up()
+  drag_along(tab, [spot(3, 5).plus(-8.0, 12.0), layout.center(end)])
   expect glance(tab) == "13 coins, 3 pieces, 2 buildings" and not has_piece(tab, at(3, 5), end)
 }
 
 test "a click on a tile's bare ground takes its building, or else all its roads" {
   tab = player.open_game()
   tab.click("Remove")
-  click_point(tab, layout.center(at(3, 4)).plus(-25.0, 15.0))
+  click_point(tab, spot(3, 4).plus(-25.0, 15.0))
   expect glance(tab) == "12 coins, 4 pieces, 1 building" and not is_standing(tab, :nursery)
   tab.click("Undo")
-  click_point(tab, layout.center(at(3, 5)).plus(25.0, 5.0))
+  click_point(tab, spot(3, 5).plus(25.0, 5.0))
   expect glance(tab) == "14 coins, 2 pieces, 2 buildings"
   expect not has_piece(tab, at(3, 5), at(3, 4)) and not has_piece(tab, at(3, 5), at(3, 6))
 }

@@ -3,7 +3,7 @@ import test_tabs { css }
 import ../player
 import ../rules/hex { Tile }
 import ../rules/roads { Road }
-import ../rules/sketch { at, town_along }
+import ../rules/sketch { town_along }
 
 test "a steep street has a sign, which a ramp relaxes or removes" {
   expect slope_signs(town_along(1, "ne e")).values()
@@ -103,7 +103,7 @@ test "on the page, a knot of streets leaves every number to be read" with test_t
     signs =
       middles.map(middle => Point { x: (middle.x - map.x) * scale, y: (middle.y - map.y) * scale })
     for (x, y) in [(3, 6), (4, 6), (3, 5), (4, 5), (3, 4)] {
-      expect signs.any(sign => sign.distance(layout.center(at(x, y))) <= 50.0)
+      expect signs.any(sign => sign.distance(player.spot(x, y)) <= 50.0)
     }
   }
 }
