@@ -1,5 +1,7 @@
 import test_tabs { BrowserTab, css }
-import ./player { open_game, text_of }
+import ./player {
+  glance, hold_along, is_standing, open_game, open_second_year, point_at, spot, text_of,
+}
 
 with test_tabs
 
@@ -29,9 +31,20 @@ test "keys choose a tool, undo and redo" {
   expect tab.count(css(".surface.ramp")) == 1
 }
 
+test "Enter works on the tile under the cursor, though the pointer is on a building" {
+  tab = open_second_year()
+  tab.focus(css("#map"))
+  point_at(tab, spot(5, 3).plus(20.0, -36.0))
+  expect text_of(tab, "#whereabouts").starts_with("Column 7, row 3")
+  tab.press("enter")
+  expect glance(tab) == "13 coins, 9 pieces, 5 buildings"
+  for name in ["right", "up", "enter"] { tab.press(name) }
+  expect glance(tab) == "13 coins, 9 pieces, 4 buildings" and not is_standing(tab, :high_school)
+}
+
 test "Escape drops a drag, and a building that's in hand" {
   tab = open_game()
-  player.hold_along(tab, [player.spot(3, 6), player.spot(5, 6)])
+  hold_along(tab, [spot(3, 6), spot(5, 6)])
   tab.press("escape")
   tab.pointer_up()
   expect text_of(tab, "#coins") == "12 coins"
@@ -55,9 +68,7 @@ test "keys lay two bridges and remove them, with a cursor that starts at home" {
   tab = open_game()
   tab.focus(css("#map"))
   press_all(tab, "3 right right right space right right space")
-  expect tab.count(css(".surface.bridge")) == 2
-    and player.glance(tab) == "6 coins, 6 pieces, 2 buildings"
+  expect tab.count(css(".surface.bridge")) == 2 and glance(tab) == "6 coins, 6 pieces, 2 buildings"
   press_all(tab, "4 left space")
-  expect tab.count(css(".surface.bridge")) == 0
-    and player.glance(tab) == "12 coins, 4 pieces, 2 buildings"
+  expect tab.count(css(".surface.bridge")) == 0 and glance(tab) == "12 coins, 4 pieces, 2 buildings"
 }

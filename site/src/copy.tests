@@ -1,13 +1,11 @@
 import test_tabs { BrowserTab, css }
-import ./player { build, click_all, click_tile, drag, glance, move, open_game, stands_at, text_of }
+import ./player {
+  build, click_all, drag, expect_trip, glance, move, open_game, stands_at, text_of, use_button,
+}
 import ./rules/family { Year }
 import ./rules/sketch { fine_town }
 
 with test_tabs
-
-fn use_button(year: Year) -> Text {
-  css("figure:nth-child({year}) button", text: "Use this town")
-}
 
 fn use_town(tab: BrowserTab, year: Year) { click_all(tab, ["Album", use_button(year)]) }
 
@@ -22,10 +20,6 @@ fn years_to_use(tab: BrowserTab) -> List<Year> {
 fn picture(tab: BrowserTab, year: Year) -> (Text, Int) {
   figure = "figure:nth-child({year})"
   (text_of(tab, "{figure} .result"), tab.count(css("{figure} .miniature .surface")))
-}
-
-fn expect_trip(tab: BrowserTab, time: Str) {
-  expect text_of(tab, "#verdict h3") == "Everyone is there by {time}"
 }
 
 test "a copy replaces the present town, and is one step for Undo however often it's made" {
@@ -141,49 +135,4 @@ test "a town that costs more than the year has can't be used, and its picture sa
   tab.click("Album")
   expect years_to_use(tab).filter(year => tab.is_enabled(use_button(year))) == [1]
   expect tab.count(css(".too-dear")) == 7
-}
-
-test "a double click makes one copy, and puts down the building in hand" {
-  set_time_limit(120s)
-  tab = player.open_and_finish_last_year()
-  player.try_a_slower_site(tab)
-  tab.click("Move Bakery")
-  expect tab.count(css(".site")) > 0
-  tab.click("Album")
-  tab.double_click(use_button(8))
-  expect glance(tab) == "37 coins, 19 pieces, 7 buildings" and tab.count(css(".site, .anchor")) == 0
-  expect_trip(tab, "8:18:06")
-  tab.click("Undo")
-  expect glance(tab) == "36 coins, 20 pieces, 7 buildings"
-  expect_trip(tab, "8:20:14")
-}
-
-test "a copy that changes nothing puts down a half-drawn road, and starts no other" {
-  set_time_limit(120s)
-  tab = player.open_after_fine_years(2)
-  click_tile(tab, 3, 6)
-  expect tab.count(css(".anchor")) == 1
-  tab.click("Album")
-  tab.double_click(use_button(2))
-  expect tab.count(css(".anchor")) == 0 and tab.is_disabled("Undo")
-
-  // The button lay over the map, where a later click counts.
-  test_tabs.wait(600ms)
-  player.click_here(tab)
-  expect tab.count(css(".anchor")) == 1
-}
-
-test "the second half of a double click doesn't press the verdict's button, which lay beneath" {
-  set_time_limit(120s)
-  tab = player.open_after_fine_years(4, present: fine_town(5))
-  tab.resize(1440, 720)
-  beneath = tab.bounding_box("On to year 6")
-  tab.click("Album")
-  above = tab.bounding_box(use_button(4))
-  y = max(above.y, beneath.y) + 5.0
-  expect above.overlaps(beneath) and y < min(above.y + above.height, beneath.y + beneath.height)
-  tab.point_at(use_button(4), above.width / 2.0, y - above.y)
-  tab.double_click(use_button(4))
-  expect tab.has_text(css("#chapter"), "Year 5 of 8") and text_of(tab, "#star-count") == "★ 12"
-  expect tab.is_visible("Build the Boatyard") and tab.count(css(".site")) == 0
 }

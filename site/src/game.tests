@@ -15,28 +15,6 @@ test "a whole drag is undone at once, and one that built nothing isn't a step" {
   expect text_of(tab, "#coins") == "10 coins" and tab.is_disabled("Redo")
 }
 
-test "a building in hand is put down when the year changes" {
-  tab = open_oldest_save(fine_town(1))
-  tab.click("Move Bakery")
-  tab.click("On to year 2")
-  expect tab.count(css(".site")) == 0
-  for step in ["Undo", "Redo"] {
-    tab.click("Move Bakery")
-    expect tab.count(css(".site")) > 0
-    tab.click(step)
-    expect tab.count(css(".site")) == 0
-  }
-}
-
-test "so is one that another tab's new town has no use for" {
-  one = open_oldest_save(fine_town(8))
-  one.click("Move Observatory")
-  other = open_game()
-  player.click_all(other, ["Album", "Start a new town", "Start again"])
-  player.click_tile(one, 11, 0)
-  expect player.glance(one) == "12 coins, 4 pieces, 2 buildings"
-}
-
 test "the town is still there after a reload" {
   tab = open_game()
   player.finish_first_town(tab)

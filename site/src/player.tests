@@ -2,7 +2,9 @@
 import json { Json }
 import test_tabs { BrowserTab, css, open_blank_tab, open_tab }
 import ./map/layout { Point }
+import ./map/streets
 import ./rules/family { Year }
+import ./rules/hex { Tile }
 import ./rules/places { Place }
 import ./rules/sketch { at, fine_town }
 import ./rules/story { Progress }
@@ -58,6 +60,13 @@ pub fn open_after_fine_years(years: Year, present: Town? = none) -> BrowserTab {
 
   if present is some(town) { progress.rebuild(town) }
   open_save(json.encode(progress))
+}
+
+// The second year's three-star town has five buildings, eleven pieces of road and 9 coins.
+pub fn open_second_year(tool: Str = "Remove") -> BrowserTab {
+  tab = open_oldest_save(fine_town(2))
+  tab.click(tool)
+  tab
 }
 
 // Finishes the last year in 8:18:06, and closes the album.
@@ -152,6 +161,15 @@ pub fn glance(tab: BrowserTab) -> Text {
   "{banner}{text_of(tab, "#coins")}, {pieces}, {buildings}"
 }
 
+pub fn is_standing(tab: BrowserTab, place: Place) -> Bool {
+  tab.count(css("#map [data-place={place.name}]")) == 1
+}
+
+pub fn has_piece(tab: BrowserTab, one: Tile, other: Tile) -> Bool {
+  course = streets.course(:street, min(one, other), max(one, other))
+  tab.count(css("#map .surface[d='{course}']")) == 1
+}
+
 pub fn stands_at(tab: BrowserTab, place: Place, x: Int, y: Int) -> Bool {
   tab.attribute(css("#map [data-place={place.name}]"), "transform")
     == spot(x, y).plus(0.0, -7.0).translation()
@@ -160,4 +178,12 @@ pub fn stands_at(tab: BrowserTab, place: Place, x: Int, y: Int) -> Bool {
 // The times in the open album, and the pieces of road on its maps.
 pub fn pictures(tab: BrowserTab) -> (Text, Int) {
   (text_of(tab, ".result"), tab.count(css(".miniature .surface")))
+}
+
+pub fn use_button(year: Year) -> Text {
+  css("figure:nth-child({year}) button", text: "Use this town")
+}
+
+pub fn expect_trip(tab: BrowserTab, time: Str) {
+  expect text_of(tab, "#verdict h3") == "Everyone is there by {time}"
 }

@@ -202,20 +202,6 @@ test "a drag that began on a visit builds nothing in the present, if another tab
   expect glance(one) == "37 coins, 19 pieces, 7 buildings" and glance(other) == glance(one)
 }
 
-test "the second half of a double click on Go back isn't a click on the map" {
-  set_time_limit(120s)
-  tab = player.open_after_fine_years(2)
-  player.point_at(tab, player.spot(3, 6))
-  tab.click("Album")
-  tab.double_click("Go back to year 2")
-  expect text_of(tab, "#visit p") == "Visiting year 2" and tab.count(css(".anchor")) == 0
-
-  // A later click on the same spot counts.
-  test_tabs.wait(600ms)
-  player.click_here(tab)
-  expect tab.count(css(".anchor")) == 1
-}
-
 test "on a phone the way back stays in view, and clear of the map" {
   set_time_limit(120s)
   (width, height) = each((360, 740), (568, 320))

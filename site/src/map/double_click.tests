@@ -1,6 +1,9 @@
 // A double click that begins off the map never builds or removes on it.
 import test_tabs { BrowserTab, css, wait }
-import ../player { Pointer, click_all, click_here, glance, let_go, point_at, spot, text_of }
+import ../player {
+  Pointer, click_all, click_here, click_tile, expect_trip, glance, let_go, point_at, spot, text_of,
+  use_button,
+}
 import ../rules/sketch { fine_town }
 import ./layout { Point }
 
@@ -65,6 +68,65 @@ test "on a phone, a double click on Return to the present or Back to town leaves
   tab.click("Finish the album")
   tab.double_click("Back to town")
   expect tab.count(css(".album")) == 0 and not has_half_drawn_road(tab)
+}
+
+test "the second half of a double click on Go back isn't a click on the map" {
+  set_time_limit(120s)
+  tab = player.open_after_fine_years(2)
+  point_at(tab, spot(3, 6))
+  tab.click("Album")
+  tab.double_click("Go back to year 2")
+  expect text_of(tab, "#visit p") == "Visiting year 2" and tab.count(css(".anchor")) == 0
+
+  // A later click on the same spot counts.
+  wait(600ms)
+  click_here(tab)
+  expect tab.count(css(".anchor")) == 1
+}
+
+test "a double click on Use this town makes one copy, and puts down the building in hand" {
+  set_time_limit(120s)
+  tab = player.open_and_finish_last_year()
+  player.try_a_slower_site(tab)
+  tab.click("Move Bakery")
+  expect tab.count(css(".site")) > 0
+  tab.click("Album")
+  tab.double_click(use_button(8))
+  expect glance(tab) == "37 coins, 19 pieces, 7 buildings" and tab.count(css(".site, .anchor")) == 0
+  expect_trip(tab, "8:18:06")
+  tab.click("Undo")
+  expect glance(tab) == "36 coins, 20 pieces, 7 buildings"
+  expect_trip(tab, "8:20:14")
+}
+
+test "a double click on a copy that changes nothing puts down a road, and starts no other" {
+  set_time_limit(120s)
+  tab = player.open_after_fine_years(2)
+  click_tile(tab, 3, 6)
+  expect tab.count(css(".anchor")) == 1
+  tab.click("Album")
+  tab.double_click(use_button(2))
+  expect tab.count(css(".anchor")) == 0 and tab.is_disabled("Undo")
+
+  // The button lay over the map, where a later click counts.
+  wait(600ms)
+  click_here(tab)
+  expect tab.count(css(".anchor")) == 1
+}
+
+test "the second half of a double click doesn't press the verdict's button, which lay beneath" {
+  set_time_limit(120s)
+  tab = player.open_after_fine_years(4, present: fine_town(5))
+  tab.resize(1440, 720)
+  beneath = tab.bounding_box("On to year 6")
+  tab.click("Album")
+  above = tab.bounding_box(use_button(4))
+  y = max(above.y, beneath.y) + 5.0
+  expect above.overlaps(beneath) and y < min(above.y + above.height, beneath.y + beneath.height)
+  tab.point_at(use_button(4), above.width / 2.0, y - above.y)
+  tab.double_click(use_button(4))
+  expect tab.has_text(css("#chapter"), "Year 5 of 8") and text_of(tab, "#star-count") == "★ 12"
+  expect tab.is_visible("Build the Boatyard") and tab.count(css(".site")) == 0
 }
 
 // Each kind of thing that a click can take from over the map, or that brings the map under it.

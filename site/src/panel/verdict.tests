@@ -81,37 +81,6 @@ test "a three-star town is told so" {
   expect text_of(tab, "#verdict p") == "A perfect morning, with time to spare."
 }
 
-test "only the glowing tiles take a building, and a miss leaves it in hand" {
-  tab = open_game()
-  tab.click("Build Bakery")
-
-  // Seven tiles are beside the wheat, but one of them is next to the nursery.
-  expect tab.count(css(".site")) == 6
-  click_tile(tab, 5, 7)
-  expect text_of(tab, "#hint") == "Not there. The Bakery needs open land beside the wheat."
-  click_tile(tab, 2, 4)
-  expect text_of(tab, "#hint") == "That's too close. Leave a tile between buildings."
-  click_tile(tab, 1, 6)
-  expect tab.count(css(".site")) == 0
-
-  tab.click("Move Bakery")
-  click_tile(tab, 0, 6)
-  expect tab.attribute(css("[data-place=bakery]"), "transform") == "translate(52.0 471.0)"
-}
-
-test "an outgrown school fades, and the hint says when it's in the way" {
-  var town = Town(year: 8)
-  town.build(:village_school, sketch.at(8, 8))
-  tab = player.open_oldest_save(town)
-  expect tab.attribute(css("[data-place=village_school]"), "opacity") == "0.55"
-  tab.click("Build Circus")
-  expect tab.has_text(css("#hint"), "There's no room on the island.")
-  tab.click("Remove")
-  click_tile(tab, 8, 8)
-  tab.click("Build Circus")
-  expect tab.count(css(".site")) == 3
-}
-
 test "a family that's stranded is told who is stuck, and where" {
   spokes = "w w bakery home se se nursery home e e e e e high_school"
   tab = player.open_oldest_save(

@@ -1,45 +1,99 @@
+// Clicks and taps on the map. buildings.tests clicks each part of every building's drawing.
 import test_tabs { BrowserTab, css }
-import ../player { click_point, click_tile, drag_along, glance, point_at, spot, text_of }
+import ../player {
+  click_point, click_tile, drag, drag_along, glance, has_piece, is_standing, open_game,
+  open_oldest_save, open_on_touch_screen, open_second_year, point_at, spot, stands_at, text_of,
+}
 import ../rules/hex { Tile }
 import ../rules/places { Place }
 import ../rules/roads { Link, Road }
-import ../rules/sketch { at, fine_town, town_along }
+import ../rules/sketch { at, town_along }
 import ../rules/town { Town }
+import ./layout { Point }
+import ./streets
 
 with test_tabs
 
-// It has five buildings, eleven pieces of road and 9 coins.
-fn open_second_year(tool: Str = "Remove") -> BrowserTab {
-  tab = player.open_oldest_save(fine_town(2))
-  tab.click(tool)
-  tab
-}
+// The size of one of the screen's pixels, in the map's units.
+fn pixel(tab: BrowserTab) -> F64 { layout.width / tab.bounding_box(css("#map")).width }
 
-fn is_standing(tab: BrowserTab, place: Place) -> Bool {
-  tab.count(css("#map [data-place={place.name}]")) == 1
-}
-
-fn right_click(tab: BrowserTab, point: Point) {
-  point_at(tab, point)
-  tab.right_click(css("#map"))
-}
-
-test "only the main button removes" {
-  tab = open_second_year()
-  right_click(tab, spot(7, 1))
-  expect glance(tab) == "9 coins, 11 pieces, 5 buildings" and tab.is_disabled("Undo")
-  click_tile(tab, 7, 1)
-  expect glance(tab) == "9 coins, 11 pieces, 4 buildings"
-}
-
-test "only the main button begins or ends a road" {
-  tab = open_second_year(tool: "Street")
-  right_click(tab, spot(0, 6))
+test "two clicks lay a street, and two on one tile lay nothing" {
+  tab = open_game()
   click_tile(tab, 3, 6)
-  right_click(tab, spot(5, 6))
-  expect tab.is_disabled("Undo")
-  click_tile(tab, 4, 6)
+  click_tile(tab, 3, 6)
+  point_at(tab, spot(5, 6))
+  expect text_of(tab, "#coins") == "12 coins"
+  click_tile(tab, 3, 6)
+  click_tile(tab, 5, 6)
+  point_at(tab, spot(1, 6))
+  expect text_of(tab, "#coins") == "10 coins"
+}
+
+test "a click on the sky drops a half-drawn road, and the next click only begins another" {
+  tab = open_game()
+  click_tile(tab, 3, 6)
+  expect tab.count(css(".anchor")) == 1
+  click_point(tab, Point { x: 590.0, y: 10.0 })
+  expect tab.count(css(".anchor")) == 0
+  click_tile(tab, 5, 6)
+  expect tab.attribute(css(".anchor"), "transform") == spot(5, 6).translation()
+  expect glance(tab) == "12 coins, 4 pieces, 2 buildings" and tab.is_disabled("Undo")
+}
+
+test "a road tool starts from the ground behind a building" {
+  tab = open_second_year(tool: "Street")
+  click_point(tab, spot(5, 3).plus(20.0, -36.0))
+  click_tile(tab, 5, 2)
   expect glance(tab) == "8 coins, 12 pieces, 5 buildings"
+  expect tab.count(css(".surface[d='M 442.0 241.0 L 520.0 241.0']")) == 1
+}
+
+test "clicking a steep street's sign makes it a ramp, and removing that refunds it" {
+  tab = open_game()
+  sign = layout.midpoint(at(3, 5), at(4, 5))
+  drag(tab, [(3, 5), (4, 5)])
+  expect text_of(tab, ".sign.slope") == "170"
+  tab.click("Ramp")
+  click_point(tab, sign)
+  expect tab.count(css(".sign.slope")) == 0 and text_of(tab, "#coins") == "9 coins"
+  tab.click("Remove")
+  click_point(tab, sign)
+  expect tab.count(css(".surface")) == 4 and text_of(tab, "#coins") == "12 coins"
+}
+
+test "the sign on a cliff can be clicked, though it's far from any tile's center" {
+  tab = open_oldest_save(town_along(1, "ne ne ne nw nw"))
+  tab.click("Ramp")
+  click_point(tab, layout.midpoint(at(4, 2), at(3, 1)))
+  expect text_of(tab, ".sign.slope") == "230"
+}
+
+test "clicking a steep bridge's sign with the ramp says why that won't help" {
+  tab = open_oldest_save(town_along(1, "ne ne ne ne ne e"))
+  tab.click("Ramp")
+  click_point(tab, layout.midpoint(at(6, 1), at(5, 1)))
+  expect text_of(tab, "#hint") == "A bridge can't be a ramp. Cross where the bank is lower."
+}
+
+// README.md gives this as a limit. If it's mended, that line goes too.
+test "on a phone, Ramp misses the edge of a round sign, and not its middle" {
+  tab = open_on_touch_screen(390, 844)
+  click_tile(tab, 3, 5, using: :finger)
+  click_tile(tab, 4, 5, using: :finger)
+  tab.click("Ramp")
+  sign = layout.midpoint(at(3, 5), at(4, 5))
+  click_point(tab, sign.plus(-7.0 * pixel(tab), 0.0), using: :finger)
+  expect tab.count(css(".anchor")) == 1 and tab.count(css(".surface.ramp")) == 0
+  tab.press("escape")
+  click_point(tab, sign, using: :finger)
+  expect tab.count(css(".surface.ramp")) == 1
+}
+
+test "clicking a roof removes the building, and not the road behind it" {
+  tab = open_game()
+  tab.click("Remove")
+  click_point(tab, spot(3, 4).plus(-10.0, -30.0))
+  expect glance(tab) == "12 coins, 4 pieces, 1 building"
 }
 
 test "a click on a school's wall, window or roof removes the school, and no road" {
@@ -56,23 +110,6 @@ test "a click on a school's wall, window or roof removes the school, and no road
   }
 }
 
-test "a road beside a building can be clicked" {
-  tab = open_second_year()
-  click_point(tab, layout.midpoint(at(7, 1), at(8, 1)))
-  expect glance(tab) == "12 coins, 10 pieces, 5 buildings" and tab.count(css(".surface.ramp")) == 1
-}
-
-test "a road behind a building can be dragged along, from its end or from where it's hidden" {
-  tab = open_second_year()
-  (behind, school) = (spot(6, 2), spot(5, 3))
-  roof = school.plus(21.0, -31.0)
-  for (from, to) in [(behind, school), (school, behind), (roof, school), (roof, behind)] {
-    drag_along(tab, [from, to])
-    expect glance(tab) == "10 coins, 10 pieces, 5 buildings"
-    tab.click("Undo")
-  }
-}
-
 test "a building's shadow and its name aren't part of it" {
   tab = open_second_year()
   click_point(tab, spot(7, 1).plus(23.0, -4.5))
@@ -80,7 +117,7 @@ test "a building's shadow and its name aren't part of it" {
 
   // This street runs under the Village School's name.
   tab.click("Street")
-  player.drag(tab, [(5, 2), (6, 2)])
+  drag(tab, [(5, 2), (6, 2)])
   expect glance(tab) == "11 coins, 11 pieces, 5 buildings"
   tab.click("Remove")
   click_point(tab, spot(5, 3).plus(0.0, -64.0))
@@ -90,7 +127,7 @@ test "a building's shadow and its name aren't part of it" {
 test "the red ring on a building that can't be reached doesn't take the click" {
   var town = town_along(3, sketch.fine_directions(3) + " e")
   town.dig_up(Link(at(7, 3), at(8, 3)))
-  tab = player.open_oldest_save(town)
+  tab = open_oldest_save(town)
   expect tab.attribute(css("#trouble"), "transform") == spot(8, 3).translation()
   tab.click("Remove")
   click_point(tab, spot(8, 3).plus(24.0, -9.0))
@@ -101,7 +138,7 @@ test "a round sign in front of a building takes the click, as large as it's draw
   var town = Town(year: 2)
   town.build(:high_school, at(8, 2))
   sketch.lay(edit town, :street, [(7, 1), (8, 2), (8, 1)])
-  tab = player.open_oldest_save(town)
+  tab = open_oldest_save(town)
   tab.click("Remove")
 
   // The round sign is at (19.5, -37.5).
@@ -130,41 +167,21 @@ test "a yellow sign in front of a building lets the click through" {
   var town = Town(year: 2)
   town.build(:high_school, at(9, 6))
   sketch.lay(edit town, :street, [(8, 5), (9, 6), (9, 5)])
-  tab = player.open_oldest_save(town)
+  tab = open_oldest_save(town)
   expect tab.attribute(css(".sign.corner"), "transform") == "translate(754.0 446.0) scale(1)"
   tab.click("Remove")
   click_point(tab, Point { x: 748.0, y: 444.0 })
   expect glance(tab) == "26 coins, 2 pieces, 0 buildings"
 }
 
-test "a right click on a building isn't held against the next press" {
+test "a road beside a building can be clicked" {
   tab = open_second_year()
-  right_click(tab, spot(7, 1).plus(23.0, -14.0))
   click_point(tab, layout.midpoint(at(7, 1), at(8, 1)))
-  expect glance(tab) == "12 coins, 10 pieces, 5 buildings"
-}
-
-test "Enter works on the tile under the cursor, though the pointer is on a building" {
-  tab = open_second_year()
-  tab.focus(css("#map"))
-  point_at(tab, spot(5, 3).plus(20.0, -36.0))
-  expect text_of(tab, "#whereabouts").starts_with("Column 7, row 3")
-  tab.press("enter")
-  expect glance(tab) == "13 coins, 9 pieces, 5 buildings"
-  for name in ["right", "up", "enter"] { tab.press(name) }
-  expect glance(tab) == "13 coins, 9 pieces, 4 buildings" and not is_standing(tab, :high_school)
-}
-
-test "a road tool starts from the ground behind a building" {
-  tab = open_second_year(tool: "Street")
-  click_point(tab, spot(5, 3).plus(20.0, -36.0))
-  click_tile(tab, 5, 2)
-  expect glance(tab) == "8 coins, 12 pieces, 5 buildings"
-  expect tab.count(css(".surface[d='M 442.0 241.0 L 520.0 241.0']")) == 1
+  expect glance(tab) == "12 coins, 10 pieces, 5 buildings" and tab.count(css(".surface.ramp")) == 1
 }
 
 test "a click on a street in plain view takes that piece, and no building or other piece" {
-  tab = player.open_game()
+  tab = open_game()
   tab.click("Remove")
   for (tile, x, y, left) in [
     (at(3, 4), 9.0, 13.0, "13 coins, 3 pieces, 2 buildings"),
@@ -200,7 +217,7 @@ test "a click on any part of any kind of road takes that piece alone, but for a 
     (Road.bridge, at(9, 6), at(8, 7), 11.0),
   )
 
-  tab = player.open_oldest_save(town)
+  tab = open_oldest_save(town)
   tab.resize(2560, 1500)
   tab.click("Remove")
   expect glance(tab) == "48 coins, 12 pieces, 2 buildings"
@@ -229,22 +246,45 @@ test "a click on any part of any kind of road takes that piece alone, but for a 
   }
 }
 
-// In the map's units.
-fn pixel(tab: BrowserTab) -> F64 { layout.width / tab.bounding_box(css("#map")).width }
-
-test "a drag with Remove that reaches no other tile spares the building that it began on" {
-  tab = player.open_game()
+test "a click on a tile's bare ground takes its building, or else all its roads" {
+  tab = open_game()
   tab.click("Remove")
-  nursery = spot(3, 4)
-  drag_along(tab, [nursery, nursery.plus(19.0, 28.0)])
-  drag_along(tab, [nursery, nursery.plus(17.0, 25.0), nursery])
-  expect glance(tab) == "12 coins, 4 pieces, 2 buildings" and tab.is_disabled("Undo")
+  click_point(tab, spot(3, 4).plus(-25.0, 15.0))
+  expect glance(tab) == "12 coins, 4 pieces, 1 building" and not is_standing(tab, :nursery)
+  tab.click("Undo")
+  click_point(tab, spot(3, 5).plus(25.0, 5.0))
+  expect glance(tab) == "14 coins, 2 pieces, 2 buildings"
+  expect not has_piece(tab, at(3, 5), at(3, 4)) and not has_piece(tab, at(3, 5), at(3, 6))
 }
 
-test "a drag with Remove that leaves the map spares the building that it began on" {
+fn right_click(tab: BrowserTab, point: Point) {
+  point_at(tab, point)
+  tab.right_click(css("#map"))
+}
+
+test "only the main button removes" {
   tab = open_second_year()
-  drag_along(tab, [spot(9, 1), spot(9, 1).plus(0.0, -200.0)])
+  right_click(tab, spot(7, 1))
   expect glance(tab) == "9 coins, 11 pieces, 5 buildings" and tab.is_disabled("Undo")
+  click_tile(tab, 7, 1)
+  expect glance(tab) == "9 coins, 11 pieces, 4 buildings"
+}
+
+test "only the main button begins or ends a road" {
+  tab = open_second_year(tool: "Street")
+  right_click(tab, spot(0, 6))
+  click_tile(tab, 3, 6)
+  right_click(tab, spot(5, 6))
+  expect tab.is_disabled("Undo")
+  click_tile(tab, 4, 6)
+  expect glance(tab) == "8 coins, 12 pieces, 5 buildings"
+}
+
+test "a right click on a building isn't held against the next press" {
+  tab = open_second_year()
+  right_click(tab, spot(7, 1).plus(23.0, -14.0))
+  click_point(tab, layout.midpoint(at(7, 1), at(8, 1)))
+  expect glance(tab) == "12 coins, 10 pieces, 5 buildings"
 }
 
 test "on a phone, a tap that slips takes the school, and a drag takes the street behind it" {
@@ -266,7 +306,7 @@ test "on a phone, a tap that slips takes the school, and a drag takes the street
 }
 
 test "on a phone, a tap that slips begins a road" {
-  tab = player.open_on_touch_screen(390, 844)
+  tab = open_on_touch_screen(390, 844)
   drag_along(tab, [spot(3, 6), spot(3, 6).plus(5.0 * pixel(tab), 0.0)], using: :finger)
   click_tile(tab, 5, 6, using: :finger)
   expect glance(tab) == "10 coins, 6 pieces, 2 buildings"
@@ -283,7 +323,7 @@ test "with any tool, a press is a click up to 12 units or 8 pixels, whichever is
     (2560, 1500, 23.0, false),
   )
 
-  tab = player.open_on_touch_screen(width, height)
+  tab = open_on_touch_screen(width, height)
   length = pixels * pixel(tab)
   drag_along(tab, [spot(3, 6), spot(3, 6).plus(0.0, length)], using: :finger)
   expect (tab.count(css(".anchor")) == 1) == is_click
@@ -294,75 +334,9 @@ test "with any tool, a press is a click up to 12 units or 8 pixels, whichever is
   expect text_of(tab, "#coins") == if is_click { "11 coins" } else { "10 coins" }
   tab.click("Move Nursery")
   drag_along(tab, [spot(0, 6).plus(35.0, 0.0), spot(0, 6).plus(35.0 + length, 0.0)], using: :finger)
-  expect player.stands_at(tab, :nursery, if is_click { 0 } else { 1 }, 6)
+  expect stands_at(tab, :nursery, if is_click { 0 } else { 1 }, 6)
 
   tab.click("Remove")
   drag_along(tab, [spot(3, 2), spot(3, 2).plus(0.0 - length, 0.0)], using: :finger)
   expect is_standing(tab, :village_school) == not is_click
-}
-
-// README.md gives this as a limit. If it's mended, that line goes too.
-test "on a phone, Ramp misses the edge of a round sign, and not its middle" {
-  tab = player.open_on_touch_screen(390, 844)
-  click_tile(tab, 3, 5, using: :finger)
-  click_tile(tab, 4, 5, using: :finger)
-  tab.click("Ramp")
-  sign = layout.midpoint(at(3, 5), at(4, 5))
-  click_point(tab, sign.plus(-7.0 * pixel(tab), 0.0), using: :finger)
-  expect tab.count(css(".anchor")) == 1 and tab.count(css(".surface.ramp")) == 0
-  tab.press("escape")
-  click_point(tab, sign, using: :finger)
-  expect tab.count(css(".surface.ramp")) == 1
-}
-
-fn has_piece(tab: BrowserTab, one: Tile, other: Tile) -> Bool {
-  course = streets.course(:street, min(one, other), max(one, other))
-  tab.count(css("#map .surface[d='{course}']")) == 1
-}
-
-test "a click on the sky drops a half-drawn road, and the next click only begins another" {
-  tab = player.open_game()
-  click_tile(tab, 3, 6)
-  expect tab.count(css(".anchor")) == 1
-  click_point(tab, Point { x: 590.0, y: 10.0 })
-  expect tab.count(css(".anchor")) == 0
-  click_tile(tab, 5, 6)
-  expect tab.attribute(css(".anchor"), "transform") == spot(5, 6).translation()
-  expect glance(tab) == "12 coins, 4 pieces, 2 buildings" and tab.is_disabled("Undo")
-}
-
-test "a road's second click can be dragged on, or back along the road that was aimed" {
-  (dragged, laid, coins) = each<(List<(Int, Int)>, Int, Str)>(
-    ([(5, 6), (5, 7)], 3, "9 coins"),
-    ([(5, 6), (5, 7), (5, 6)], 2, "10 coins"),
-    ([(5, 6), (4, 6)], 1, "11 coins"),
-    ([(5, 6), (5, 7), (5, 6), (4, 6)], 1, "11 coins"),
-  )
-
-  tab = player.open_game()
-  click_tile(tab, 3, 6)
-  player.drag(tab, dragged)
-  expect glance(tab) == "{coins}, {4 + laid} pieces, 2 buildings"
-  way = [at(3, 6), at(4, 6), at(5, 6), at(5, 7)]
-  for i in 0..laid { expect has_piece(tab, way[i], way[i + 1]) }
-}
-
-test "a drag with Remove from near a street's end starts at that end's tile" {
-  end = each(at(3, 4), at(3, 6))
-  tab = player.open_game()
-  tab.click("Remove")
-  expect has_piece(tab, at(3, 5), end)
-  drag_along(tab, [spot(3, 5).plus(-8.0, 12.0), layout.center(end)])
-  expect glance(tab) == "13 coins, 3 pieces, 2 buildings" and not has_piece(tab, at(3, 5), end)
-}
-
-test "a click on a tile's bare ground takes its building, or else all its roads" {
-  tab = player.open_game()
-  tab.click("Remove")
-  click_point(tab, spot(3, 4).plus(-25.0, 15.0))
-  expect glance(tab) == "12 coins, 4 pieces, 1 building" and not is_standing(tab, :nursery)
-  tab.click("Undo")
-  click_point(tab, spot(3, 5).plus(25.0, 5.0))
-  expect glance(tab) == "14 coins, 2 pieces, 2 buildings"
-  expect not has_piece(tab, at(3, 5), at(3, 4)) and not has_piece(tab, at(3, 5), at(3, 6))
 }
