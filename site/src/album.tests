@@ -77,7 +77,7 @@ test "a slower finish isn't a step for Undo" {
   expect text_of(tab, ".result") == "8:18:06 ★★★" and text_of(tab, "#best") == ""
 }
 
-test "nor is one that only equals the album's time" {
+test "a finish that only equals the album's time isn't a step for Undo, once the year has a town" {
   tab = open_oldest_save(fine_town(8), times: [1086; 8])
 
   // The first finish gives this year a town, which an older save lacks.
@@ -172,7 +172,7 @@ test "on a phone, the year that's put in the album is in view, and so is the way
   expect tab.bounding_box(css(".heading")).y > 0.0 and tab.bounding_box(css("#photo-1")).y > 0.0
 }
 
-test "so is the last year when the album is finished, with the closing words if they fit" {
+test "finishing the album brings the last year into view, with the closing words if they fit" {
   set_time_limit(120s)
   (width, height) = each((390, 844), (1366, 680))
   tab = open_oldest_save(fine_town(8), times: [600; 7])

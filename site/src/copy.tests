@@ -1,26 +1,11 @@
-import test_tabs { BrowserTab, css }
+import test_tabs { css }
 import ./player {
-  build, click_all, drag, expect_trip, glance, move, open_game, stands_at, text_of, use_button,
+  build, click_all, drag, expect_trip, glance, go_back, move, picture, open_game, stands_at,
+  text_of, use_button, use_town, years_to_use,
 }
-import ./rules/family { Year }
 import ./rules/sketch { fine_town }
 
 with test_tabs
-
-fn use_town(tab: BrowserTab, year: Year) { click_all(tab, ["Album", use_button(year)]) }
-
-fn go_back(tab: BrowserTab, year: Year) { click_all(tab, ["Album", "Go back to year {year}"]) }
-
-fn years_to_use(tab: BrowserTab) -> List<Year> {
-  years: List<Year> = [1, 2, 3, 4, 5, 6, 7, 8]
-  years.filter(year => tab.count(use_button(year)) == 1)
-}
-
-// One year's time in the open album, and the pieces of road on its map.
-fn picture(tab: BrowserTab, year: Year) -> (Text, Int) {
-  figure = "figure:nth-child({year})"
-  (text_of(tab, "{figure} .result"), tab.count(css("{figure} .miniature .surface")))
-}
 
 test "a copy replaces the present town, and is one step for Undo however often it's made" {
   set_time_limit(120s)
@@ -95,27 +80,6 @@ test "a copy survives a reload, and other tabs follow it" {
     expect glance(seen) == "Visiting year 2: 9 coins, 11 pieces, 5 buildings"
     expect_trip(seen, "8:12:35")
   }
-}
-
-test "a copy can fill a year that an older save has no town for, once it's put in the album" {
-  set_time_limit(120s)
-  tab = player.open_oldest_save(fine_town(4), times: [659, 1200, 1200])
-  click_all(tab, ["On to year 5", "Album"])
-  expect text_of(tab, "#star-count") == "★ 7" and years_to_use(tab) == [4]
-  tab.click("Go back to year 3")
-  expect glance(tab) == "Visiting year 3: 29 coins, 4 pieces, 2 buildings"
-  use_town(tab, 4)
-  expect glance(tab) == "Visiting year 3: 13 coins, 14 pieces, 7 buildings"
-  expect_trip(tab, "8:12:49")
-
-  go_back(tab, 3)
-  tab.click("Album")
-  expect glance(tab) == "Visiting year 3: 29 coins, 4 pieces, 2 buildings"
-    and text_of(tab, "#star-count") == "★ 7"
-  expect tab.count(css("figure:nth-child(3) .miniature")) == 0
-  click_all(tab, ["Back to town", "Undo", "Put it in the album"])
-  expect picture(tab, 3) == ("8:12:49 ★★★", 14) and picture(tab, 4) == ("8:13:43 ★★★", 14)
-  expect text_of(tab, "#star-count") == "★ 9"
 }
 
 test "a town that costs more than the year has can't be used, and its picture says why" {

@@ -81,7 +81,7 @@ test "a building in hand is put down when the year changes" {
   }
 }
 
-test "so is one that another tab's new town has no use for" {
+test "a building in hand is put down when another tab starts a town that has no use for it" {
   one = open_oldest_save(fine_town(8))
   one.click("Move Observatory")
   other = open_game()

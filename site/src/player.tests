@@ -187,3 +187,18 @@ pub fn use_button(year: Year) -> Text {
 pub fn expect_trip(tab: BrowserTab, time: Str) {
   expect text_of(tab, "#verdict h3") == "Everyone is there by {time}"
 }
+
+pub fn use_town(tab: BrowserTab, year: Year) { click_all(tab, ["Album", use_button(year)]) }
+
+pub fn go_back(tab: BrowserTab, year: Year) { click_all(tab, ["Album", "Go back to year {year}"]) }
+
+// One year's time in the open album, and the pieces of road on its map.
+pub fn picture(tab: BrowserTab, year: Year) -> (Text, Int) {
+  figure = "figure:nth-child({year})"
+  (text_of(tab, "{figure} .result"), tab.count(css("{figure} .miniature .surface")))
+}
+
+pub fn years_to_use(tab: BrowserTab) -> List<Year> {
+  years: List<Year> = [1, 2, 3, 4, 5, 6, 7, 8]
+  years.filter(year => tab.count(use_button(year)) == 1)
+}

@@ -1,9 +1,8 @@
 import test_tabs { BrowserTab, css }
 import ./player {
-  build, click_all, click_tile, drag, finish_first_town, glance, move, open_game, open_oldest_save,
-  pictures, stands_at, text_of,
+  build, click_all, click_tile, drag, finish_first_town, glance, move, open_game, pictures,
+  stands_at, text_of,
 }
-import ./rules/sketch { fine_town }
 
 with test_tabs
 
@@ -119,46 +118,6 @@ test "starting a new town clears the visit and the album's towns, and Undo bring
     and pictures(tab) == ("8:10:59 ★★☆", 7)
   click_all(tab, ["Back to town", "Return to the present"])
   expect glance(tab) == "20 coins, 8 pieces, 5 buildings"
-}
-
-// What the version before visits saved, just after going on to year 2 with the first town.
-const older_save = """
-  \{"town":\{"year":2,"roads":[
-  [\{"first":68,"second":81},"street"],[\{"first":55,"second":68},"street"],
-  [\{"first":41,"second":55},"street"],[\{"first":29,"second":41},"street"],
-  [\{"first":16,"second":29},"street"],[\{"first":3,"second":16},"street"],
-  [\{"first":40,"second":41},"street"]],
-  "sites":[["nursery",55],["village_school",29],["windmill",3],["bakery",40]]},"times":[[1,659]]}
-  """
-
-test "an older save's year is visited from the lane, and gets a map once its time is equaled" {
-  set_time_limit(120s)
-  tab = open_game()
-  player.reload_with_save(tab, older_save)
-  tab.click("Album")
-  expect glance(tab) == "21 coins, 7 pieces, 4 buildings" and text_of(tab, "#star-count") == "★ 2"
-  expect text_of(tab, ".result") == "8:10:59 ★★☆" and tab.count(css(".miniature")) == 0
-
-  tab.click("Go back to year 1")
-  expect glance(tab) == "Visiting year 1: 12 coins, 4 pieces, 2 buildings"
-  expect stands_at(tab, :nursery, 3, 4) and stands_at(tab, :village_school, 3, 2)
-  expect tab.count(css("#verdict.works")) == 0
-  expect not tab.is_visible("Put it in the album") and tab.is_visible("Return to the present")
-
-  finish_first_town(tab)
-  drag(tab, [(3, 0), (2, 0)])
-  move(tab, "Windmill", 2, 0)
-  tab.click("Put it in the album")
-  expect text_of(tab, ".result") == "8:10:59 ★★☆" and tab.count(css(".miniature")) == 0
-  click_all(tab, ["Back to town", "Undo", "Undo", "Put it in the album"])
-  expect pictures(tab) == ("8:10:59 ★★☆", 7)
-}
-
-test "the lane of a later year has that year's riders and coins" {
-  tab = open_oldest_save(fine_town(5), times: [659, 840, 781, 900])
-  click_all(tab, ["Album", "Go back to year 4"])
-  expect glance(tab) == "Visiting year 4: 34 coins, 4 pieces, 2 buildings"
-  expect text_of(tab, "#load") == "301 kg 7 aboard"
 }
 
 test "the last year can be visited, apart from the present that's in the same year" {

@@ -70,7 +70,7 @@ test "a drawn town's morning is the model's" (year: Year, seed: u32) {
   _ = compare_with_model(drawn_town(year, seed))
 }
 
-test "so are the mornings of towns that end in every way" {
+test "the mornings of towns that end in every way are the model's" {
   var endings = Map<Text, Int>()
   for seed in 0..400 {
     endings.get_or_insert(compare_with_model(drawn_town(seed % 8 + 1, u32(seed))), 0) += 1
@@ -79,7 +79,7 @@ test "so are the mornings of towns that end in every way" {
   expect endings.keys().sorted() == ["corner", "hill", "no_road", "stranded", "trip", "unbuilt"]
 }
 
-test "so is the morning of a town that spends every coin on a tangle of streets" {
+test "the morning of a town that spends every coin on a tangle of streets is the model's" {
   year: Year = each(4..=family.last_year)
   var town = fine_town(year)
   for tile in valley.home - 26..hex.tile_count {

@@ -104,7 +104,7 @@ test "a year that has no town in the album has nothing to copy" {
 
 type Play = build(seed: u32) | finish | go_back(Year) | come_back | use_town(Year) | reload
 
-// The game as the ticket tells it, timed by model.tests. It has to keep its own rules.
+// The game as README.md tells it, timed by model.tests. It has to keep its own rules.
 data PlainGame { present: Town, visit: Town? = none, album: Map<Year, (Int, Town?)> = Map() }
 
 fn PlainGame.finish(edit self) {
