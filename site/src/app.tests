@@ -16,6 +16,20 @@ test "the game opens with a lane from home to the nursery and the village school
   expect tab.attribute(css("#map [data-place=nursery]"), "transform") == "translate(286.0 357.0)"
 }
 
+test "README.md's first year works as it's shown" {
+  set_time_limit(120s)
+  tab = player.open_game()
+  player.build(tab, "Windmill", 3, 0)
+  player.click_tile(tab, 3, 0)
+  player.click_tile(tab, 3, 2)
+  player.build(tab, "Bakery", 1, 3)
+  player.drag(tab, [(2, 3), (1, 3)])
+  expect player.glance(tab) == "9 coins, 7 pieces, 4 buildings" and tab.is_visible("Pause")
+  player.expect_trip(tab, "8:10:59")
+  player.click_all(tab, ["On to year 2", "Album"])
+  expect player.pictures(tab) == ("8:10:59 ★★☆", 7)
+}
+
 test "nothing that's clicked or typed at random breaks the page" {
   set_time_limit(120s)
   tab = open_tab("/")
