@@ -338,3 +338,21 @@ test "every ring of three or four pieces that the valley can take is drawn, fast
     }
   }
 }
+
+test "between tiles a drag's path stays as it is, even while the drag is coming back" {
+  (start, far) = (layout.center(at(3, 6)), layout.center(at(6, 6)))
+  var drag = carry_on([at(3, 6)], start)
+  for point in sweep(start, far, 30) + [layout.midpoint(at(4, 6), at(5, 6))] { drag.move(point) }
+  expect drag.path(:road(:street)) == [at(3, 6), at(4, 6), at(5, 6), at(6, 6)]
+  drag.move(layout.center(at(4, 6)))
+  expect drag.path(:road(:street)) == [at(3, 6), at(4, 6)]
+}
+
+test "a drag from a building takes hold of a hidden road only before it reaches another tile" {
+  (school, behind, beside) = (at(5, 3), at(6, 2), at(4, 3))
+  (town, roof) = (sketch.fine_town(2), layout.center(school).plus(21.0, -31.0))
+  (along, aside) =
+    ([roof, layout.center(school)], [roof, layout.center(beside), layout.center(school)])
+  expect path_after(:bulldozer, along, town: town, target: :building(school)) == [behind, school]
+  expect path_after(:bulldozer, aside, town: town, target: :building(school)) == []
+}
