@@ -57,7 +57,7 @@ test "each year's stars go by its own targets, and rebuilding leaves the album a
 test "finishing the last year again with a slower trip opens the album, and keeps its time" {
   tab = player.open_and_finish_last_year()
   player.try_a_slower_site(tab)
-  expect text_of(tab, "#verdict h3") == "Everyone is there by 8:20:14"
+  player.expect_trip(tab, "8:20:14")
   expect text_of(tab, "#verdict .stars") == "★★☆"
   expect text_of(tab, "#verdict #best") == "Your best is 8:18:06."
   tab.click("Finish the album")

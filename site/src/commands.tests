@@ -17,7 +17,7 @@ test "the first year can be built with the keyboard alone" {
   press_all(tab, "enter down down enter")
   tab.press_in("Build Bakery", "enter")
   press_all(tab, "down left left enter enter right enter")
-  expect text_of(tab, "#verdict h3") == "Everyone is there by 8:10:59"
+  player.expect_trip(tab, "8:10:59")
 }
 
 test "keys choose a tool, undo and redo" {

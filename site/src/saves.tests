@@ -14,7 +14,7 @@ test "the town is still there after a reload" {
   tab = open_game()
   finish_first_town(tab)
   tab.reload()
-  expect text_of(tab, "#verdict h3") == "Everyone is there by 8:10:59"
+  expect_trip(tab, "8:10:59")
 }
 
 const first_version = """
@@ -32,7 +32,7 @@ const first_version = """
 test "a game that the first version saved opens as it was left" {
   tab = open_game()
   reload_with_save(tab, first_version)
-  expect text_of(tab, "#verdict h3") == "Everyone is there by 8:12:35"
+  expect_trip(tab, "8:12:35")
   expect (text_of(tab, "#coins"), text_of(tab, "#star-count")) == ("9 coins", "★ 2")
 }
 

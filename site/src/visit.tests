@@ -38,7 +38,7 @@ test "going back puts that year's town on the map, with its coins, riders and st
     and glance(tab) == "Visiting year 1: 9 coins, 7 pieces, 4 buildings"
   expect text_of(tab, "#load") == "253 kg 7 aboard" and not tab.has_text(css("main"), "High School")
   expect tab.count(css("[data-place=high_school]")) == 0
-  expect text_of(tab, "#verdict h3") == "Everyone is there by 8:10:59"
+  player.expect_trip(tab, "8:10:59")
   expect tab.has_text(css("#verdict"), "Make it by 8:10:00 for another star.")
   expect text_of(tab, "#verdict button") == "Put it in the album"
 }
@@ -51,7 +51,7 @@ test "a quicker town goes in the album, and the present is as it was left" {
   tab.click("Street")
   drag(tab, [(2, 1), (1, 1), (1, 2), (1, 3)])
   move(tab, "Windmill", 1, 1)
-  expect text_of(tab, "#verdict h3") == "Everyone is there by 8:08:55"
+  player.expect_trip(tab, "8:08:55")
   tab.click("Put it in the album")
   expect pictures(tab) == ("8:08:55 ★★★", 11) and text_of(tab, ".target") == ""
   tab.click("Back to town")
@@ -76,7 +76,7 @@ test "a slower or an equal town leaves the album alone, and is no step for Undo"
   tab = visit_first_year()
   drag(tab, [(3, 0), (2, 0)])
   move(tab, "Windmill", 2, 0)
-  expect text_of(tab, "#verdict h3") == "Everyone is there by 8:12:31"
+  player.expect_trip(tab, "8:12:31")
   expect text_of(tab, "#best") == "Your best is 8:10:59."
   tab.click("Put it in the album")
   expect pictures(tab) == ("8:10:59 ★★☆", 7)
@@ -84,7 +84,7 @@ test "a slower or an equal town leaves the album alone, and is no step for Undo"
   click_all(tab, ["Back to town", "Undo"])
   expect stands_at(tab, :windmill, 3, 0)
     and glance(tab) == "Visiting year 1: 8 coins, 8 pieces, 4 buildings"
-  expect text_of(tab, "#verdict h3") == "Everyone is there by 8:10:59"
+  player.expect_trip(tab, "8:10:59")
   click_all(tab, ["Put it in the album", "Go back to year 1"])
   expect glance(tab) == "Visiting year 1: 9 coins, 7 pieces, 4 buildings"
 }
@@ -129,12 +129,12 @@ test "the last year can be visited, apart from the present that's in the same ye
   click_all(tab, ["Album", "Go back to year 8"])
   expect glance(tab) == "Visiting year 8: 37 coins, 19 pieces, 7 buildings"
     and tab.count(css(".site")) == 0
-  expect text_of(tab, "#verdict h3") == "Everyone is there by 8:18:06"
+  player.expect_trip(tab, "8:18:06")
   expect text_of(tab, "#verdict button") == "Put it in the album"
 
   click_all(tab, ["Move Bakery", "Return to the present"])
   expect glance(tab) == "36 coins, 20 pieces, 7 buildings" and tab.count(css(".site")) == 0
-  expect text_of(tab, "#verdict h3") == "Everyone is there by 8:20:14"
+  player.expect_trip(tab, "8:20:14")
 }
 
 test "going back to the year that's being visited puts down a road, and alone is no step" {

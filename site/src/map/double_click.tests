@@ -60,7 +60,7 @@ test "on a phone, a double click on Return to the present or Back to town leaves
   tab.pointer_up()
   click_here(tab)
   expect glance(tab) == "37 coins, 19 pieces, 7 buildings"
-  expect text_of(tab, "#verdict h3") == "Everyone is there by 8:18:06"
+  expect_trip(tab, "8:18:06")
 
   tab.click("Street")
   tab.scroll_by("Street", 0.0, top_of(tab, "main") + 150.0)

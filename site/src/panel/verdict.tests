@@ -28,7 +28,7 @@ test "the verdict leads a new player from one missing piece to the next" {
 test "a town that works has a timetable, and its stops are numbered on the map" {
   tab = open_game()
   finish_first_town(tab)
-  expect text_of(tab, "#verdict h3") == "Everyone is there by 8:10:59"
+  player.expect_trip(tab, "8:10:59")
   expect text_of(tab, "#stops strong") == "Nursery | Village School | Windmill | Bakery"
   expect text_of(tab, "#stops .time") == "8:02:15 | 8:05:20 | 8:08:03 | 8:10:59"
   expect text_of(tab, "#stops .rider") == "Juno | Pip | Theo | Bea | Otto | Mama | Papa"
@@ -121,7 +121,7 @@ test "a town that's drawn on the page shows the model's time, and the album keep
   for place, tile in town.sites { build(tab, place.title, hex.column(tile), hex.row(tile)) }
 
   time = "8:{(seconds / 60).zero_pad(2)}:{(seconds % 60).zero_pad(2)}"
-  expect text_of(tab, "#verdict h3") == "Everyone is there by {time}"
+  player.expect_trip(tab, time)
   tab.click(if year == 8 { "Finish the album" } else { "On to year {year + 1}" })
   if year < 8 { tab.click("Album") }
   expect text_of(tab, ".result").starts_with("{time} ")
